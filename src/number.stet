@@ -1,0 +1,110 @@
+// Exact fractions of any size, which the model and the cells are both calculated in.
+import big { Integer, Nat }
+
+// Always in lowest terms, so `==` compares values.
+pub type Number { numerator: Integer, denominator: Nat }
+
+pub fn of(whole: Int) -> Number {
+  Number { numerator: Integer.from_int(whole), denominator: Nat.from_u64(1) }
+}
+
+fn reduced(numerator: Integer, denominator: Nat) -> Number {
+  common = numerator.magnitude.gcd(denominator)
+  Number {
+    numerator: Integer.from_sign_and_magnitude(
+      numerator.negative,
+      quotient(numerator.magnitude, common),
+    ),
+    denominator: quotient(denominator, common),
+  }
+}
+
+fn quotient(dividend: Nat, divisor: Nat) -> Nat {
+  (dividend.div_rem(divisor) else panic("a denominator is never zero")).quotient
+}
+
+fn scaled(value: Integer, factor: Nat) -> Integer {
+  Integer.from_sign_and_magnitude(value.negative, value.magnitude.mul(factor))
+}
+
+fn power_of_ten(exponent: Size) -> Nat { Nat.from_u64(10).pow(exponent) }
+
+// Reads digits with an optional decimal point, such as 12 or 0.035.
+pub fn parse(text: Str) -> Number? {
+  (whole, after_point) = text.cut('.')
+  fraction = after_point else "0"
+  if whole.is_empty() or fraction.is_empty() { return none }
+  digits = try Nat.parse_decimal("{whole}{fraction}")
+  reduced(digits.to_integer(), power_of_ten(fraction.size))
+}
+
+pub fn Number.is_zero(self) -> Bool { @numerator.is_zero() }
+pub fn Number.is_whole(self) -> Bool { @denominator.to_u64() == 1 }
+
+pub fn Number.negated(self) -> Number {
+  Number { numerator: @numerator.neg(), denominator: @denominator }
+}
+
+pub fn Number.plus(self, other: Number) -> Number {
+  sum = scaled(@numerator, other.denominator).add(scaled(other.numerator, @denominator))
+  reduced(sum, @denominator.mul(other.denominator))
+}
+
+pub fn Number.minus(self, other: Number) -> Number { @plus(other.negated()) }
+
+pub fn Number.times(self, other: Number) -> Number {
+  reduced(@numerator.mul(other.numerator), @denominator.mul(other.denominator))
+}
+
+// Returns none if the divisor is zero.
+pub fn Number.divided_by(self, divisor: Number) -> Number? {
+  if divisor.is_zero() { return none }
+  @times(Number {
+    numerator: Integer.from_sign_and_magnitude(divisor.numerator.negative, divisor.denominator),
+    denominator: divisor.numerator.magnitude,
+  })
+}
+
+// Returns a number that's below, at or above zero, as self is below, at or above `other`.
+pub fn Number.compare(self, other: Number) -> Int {
+  scaled(@numerator, other.denominator).compare(scaled(other.numerator, @denominator))
+}
+
+pub fn Number.rounded(self, places: Size, mode: Round) -> Number {
+  reduced(@in_units(places, mode), power_of_ten(places))
+}
+
+// Returns the value as a count of units of the given decimal place.
+fn Number.in_units(self, places: Size, mode: Round) -> Integer {
+  scaled(@numerator, power_of_ten(places)).div_rounded(@denominator.to_integer(), mode)
+    else panic("a denominator is never zero")
+}
+
+// Returns the nearest float, or none if the value is too large for one.
+pub fn Number.to_float(self) -> F64? { @numerator.divide_to_float(@denominator.to_integer()) }
+
+// The length of the longer of the numerator and the denominator.
+pub fn Number.bit_length(self) -> Int {
+  max(@numerator.magnitude.bit_length(), @denominator.bit_length())
+}
+
+// Writes the value with this many decimal places, rounding halves away from zero.
+pub fn Number.to_fixed(self, places: Size) -> Text {
+  units = @in_units(places, :half_up)
+  sign = if units.negative { "-" } else { "" }
+  digits = units.magnitude.decimal().pad_start(places + 1, '0')
+  point = digits.size - places
+  if places == 0 { "{sign}{digits}" } else { "{sign}{digits[..point]}.{digits[point..]}" }
+}
+
+// Writes the exact value: as a decimal if it has one, and otherwise as a fraction such as 1/3.
+pub fn Number.exact_text(self) -> Text {
+  if @is_whole() { return @numerator.decimal() }
+
+  // A denominator that's made of twos and fives has fewer of either than it has bits.
+  places = @denominator.bit_length()
+  if @rounded(places, :down) != self { return "{@numerator}/{@denominator}" }
+  var text = @to_fixed(places)
+  while text.ends_with("0") { _ = text.pop() }
+  text
+}

@@ -1,0 +1,53 @@
+type Divisor = Int where it != 0
+
+fn decimal(text: Str) -> Number { parse(text) else panic("not a decimal") }
+
+fn fraction(numerator: Int, denominator: Divisor) -> Number {
+  of(numerator).divided_by(of(denominator)) else panic("a Divisor isn't zero")
+}
+
+test "decimals are exact" {
+  expect decimal("0.1").plus(decimal("0.2")) == decimal("0.3")
+  expect decimal("0.29").times(of(100)) == of(29)
+  expect fraction(1, 3).times(of(3)) == of(1)
+  expect of(1).divided_by(of(0)) is none
+}
+
+test "only plain decimals are read" {
+  expect parse(each("", ".", "1.", ".5", "1.2.3", "-1", "+1", "1.-2", "1e3")) is none
+}
+
+test "rounding follows a spreadsheet's rules" {
+  expect fraction(5, 2).rounded(0, :half_up) == of(3)
+  expect fraction(-5, 2).rounded(0, :half_up) == of(-3)
+  expect fraction(-5, 2).rounded(0, :down) == of(-2)
+  expect fraction(-21, 10).rounded(0, :up) == of(-3)
+  expect fraction(2, 3).rounded(2, :half_up) == decimal("0.67")
+}
+
+test "values are written exactly, or to a fixed number of places" {
+  expect of(-1200).exact_text() == "-1200"
+  expect fraction(-7, 200).exact_text() == "-0.035"
+  expect fraction(2, -6).exact_text() == "-1/3"
+  expect fraction(-2, 3).to_fixed(2) == "-0.67"
+  expect fraction(-1, 1000).to_fixed(2) == "0.00"
+  expect fraction(5, 2).to_fixed(0) == "3"
+}
+
+test "arithmetic agrees with school fractions" (a: i16, b: i16, c: i16, d: i16) {
+  if b == 0 or d == 0 { return }
+  (left, right) = (fraction(a, b), fraction(c, d))
+  (ad, cb, bd) = (Int(a) * d, Int(c) * b, Int(b) * d)
+  expect left.plus(right) == fraction(ad + cb, bd)
+  expect left.minus(right) == fraction(ad - cb, bd)
+  expect left.times(right) == fraction(Int(a) * c, bd)
+  expect left.compare(right).sign() == (ad - cb).sign() * bd.sign()
+  if c != 0 { expect left.divided_by(right) == fraction(ad, cb) }
+}
+
+test "operations undo each other at any size" (a: Int, b: Divisor, c: Divisor, d: Divisor) {
+  (left, right) = (fraction(a, b), fraction(c, d))
+  expect left.plus(right).minus(right) == left
+  expect left.times(right).divided_by(right) == left
+  expect left.plus(right).compare(left).sign() == c.sign() * d.sign()
+}
