@@ -1,0 +1,15 @@
+test "a subtotal covers the teams below a department, at any depth" {
+  var org = Org.new()
+  company = org.add("Company", none)
+  engineering = org.add("Engineering", company)
+  platform = org.add("Platform", engineering)
+  apps = org.add("Apps", engineering)
+  finance = org.add("Finance", company)
+  foundation = org.add("Foundation", none)
+
+  expect org.teams_within(company) == [platform, apps, finance]
+  expect org.teams_within(engineering) == [platform, apps]
+  expect org.teams_within(apps) == [apps]
+  expect org.teams_within(foundation) == [foundation]
+  expect org.depth(apps) == 2 and org.depth(foundation) == 0
+}
