@@ -1,0 +1,231 @@
+// A model's departments, grades and months, and the statements that declare them.
+import ./org { Org }
+import ./problem { problem }
+import ./reader { Reader }
+import ./shapes { Axis, Member, Point, Shape }
+import ./tokens { Token }
+
+pub type Dimensions {
+  pub readonly org: Org = Org.new(),
+  teams: List<Size> = [],
+  team_ranks: Map<Size, Size> = Map(),  // where each team is in `teams`
+  grades: List<Text> = [],
+  months: List<Text> = [],
+  members: Map<Text, Member> = Map(),
+}
+
+pub fn Dimensions.new() -> Dimensions { Dimensions {} }
+
+// Reads a `departments`, `grades` or `months` statement. Returns false for any other.
+pub fn Dimensions.declare(edit self, statement: [Token]) -> Bool {
+  var input = Reader.new(statement)
+  offset = input.offset()
+  axis = Axis.all.first_where(axis => input.peek().spelling() == "{axis.name}s") else return false
+  if @count(axis) > 0 { fail problem(offset, "the {axis.name}s are declared twice") }
+  _ = input.next()
+  match axis {
+    :department => {
+      @read_departments(edit input, none) catch TooDeep {} {
+        fail problem(input.offset(), "the departments are nested too deeply")
+      }
+
+      @list_teams()
+    }
+    :grade => @read_grades(edit input)
+    :month => @read_months(edit input)
+  }
+
+  input.demand_end()
+  true
+}
+
+fn Dimensions.read_departments(edit self, edit input: Reader, parent: Size?) {
+  max_depth 250  // A cell can't be indented further.
+
+  loop {
+    name = @read_new_name(edit input, :department)
+    department = @org.add(name, parent)
+    if input.eat("(") {
+      @read_departments(edit input, department)
+      input.demand(")")
+    }
+
+    if not input.eat(",") { return }
+  }
+}
+
+fn Dimensions.list_teams(edit self) {
+  for position, department in @org.departments {
+    if department.is_team {
+      @team_ranks[position] = @teams.size
+      @teams.push(position)
+    }
+  }
+}
+
+fn Dimensions.read_grades(edit self, edit input: Reader) {
+  loop {
+    name = @read_new_name(edit input, :grade)
+    @grades.push(name)
+    if not input.eat(",") { return }
+  }
+}
+
+fn Dimensions.read_months(edit self, edit input: Reader) {
+  offset = input.offset()
+  first = read_month(edit input)
+  input.demand("..")
+  last = read_month(edit input)
+  if last < first { fail problem(offset, "the last month is before the first") }
+  for month in first..=last {
+    name = "{(month / 12).zero_pad(4)}-{(month % 12 + 1).zero_pad(2)}"
+    @register(name, :month, offset)
+    @months.push(name)
+  }
+}
+
+// Returns the number of months since the start of year 0.
+fn read_month(edit input: Reader) -> Int {
+  if input.peek().kind is :month and input.peek().text.cut('-') is (before, some(after)) {
+    if before.to_int() is some(year) and after.to_int() is some(month) and 1 <= month <= 12 {
+      _ = input.next()
+      return year * 12 + month - 1
+    }
+  }
+
+  fail input.expected("a month such as 2027-01")
+}
+
+fn Dimensions.read_new_name(edit self, edit input: Reader, axis: Axis) -> Text {
+  if input.peek().kind is not :word | :quoted { fail input.expected("the name of a {axis.name}") }
+  token = input.next()
+  @register(token.text, axis, token.offset)
+  token.text
+}
+
+// Names are unique across the axes, so that `cost[Senior]` needn't say which axis it means.
+fn Dimensions.register(edit self, name: Str, axis: Axis, offset: Size) {
+  if @members.get(name) is some(other) {
+    fail problem(offset, "`{name}` is already a {other.axis.name}")
+  }
+
+  @members[name] = Member { axis, position: @count(axis) }
+}
+
+// Reads `department`, `grade` or `month`.
+pub fn Dimensions.read_axis(self, edit input: Reader) -> Axis {
+  offset = input.offset()
+  axis = Axis.from_name(input.peek().spelling())
+    else fail input.expected("`department`, `grade` or `month`")
+  @demand_axis(axis, offset)
+  _ = input.next()
+  axis
+}
+
+pub fn Dimensions.demand_axis(self, axis: Axis, offset: Size) {
+  if @count(axis) == 0 { fail problem(offset, "the model declares no {axis.name}s") }
+}
+
+// Reads a list such as `Apps, Senior, 2027-03`, which has at most one member of each axis.
+pub fn Dimensions.read_members(self, edit input: Reader) -> List<Member> {
+  var members = List<Member>()
+  loop {
+    if input.peek().kind is not :word | :quoted | :month {
+      fail input.expected("a department, a grade or a month")
+    }
+
+    token = input.next()
+    member = @members.get(token.text)
+      else fail problem(token.offset, "the model has no department, grade or month `{token.text}`")
+    if members.any(other => other.axis == member.axis) {
+      fail problem(token.offset, "a {member.axis.name} has been chosen already")
+    }
+
+    members.push(member)
+    if not input.eat(",") { return members }
+  }
+}
+
+// The number of members, which for departments includes those that aren't teams.
+pub fn Dimensions.count(self, axis: Axis) -> Size {
+  match axis {
+    :department => @org.departments.size
+    :grade => @grades.size
+    :month => @months.size
+  }
+}
+
+pub fn Dimensions.name(self, axis: Axis, position: Size) -> Str {
+  match axis {
+    :department => @org.departments[position].name
+    :grade => @grades[position]
+    :month => @months[position]
+  }
+}
+
+// Whether the member is a department with children.
+pub fn Dimensions.is_group(self, member: Member) -> Bool {
+  member.axis is :department and not @org.departments[member.position].is_team
+}
+
+// As in "[Apps, Senior, 2027-03]", or "" for a single number.
+pub fn Dimensions.describe(self, shape: Shape, point: Point) -> Text {
+  names = shape.axes().map(axis => @name(axis, point.on(axis)))
+  if names.is_empty() { "" } else { "[{names.join(", ")}]" }
+}
+
+// How many entries a value of this shape has along an axis.
+pub fn Dimensions.extent(self, shape: Shape, axis: Axis) -> Size {
+  if not shape.has(axis) { return 1 }
+  if is_by_team(shape, axis) { @teams.size } else { @count(axis) }
+}
+
+// A rank counts from 0 along a value's extent. It only differs from a position for a value by team,
+// which skips the other departments.
+pub fn Dimensions.rank(self, shape: Shape, axis: Axis, point: Point) -> Size {
+  if not shape.has(axis) { return 0 }
+  if not is_by_team(shape, axis) { return point.on(axis) }
+  @team_ranks.get(point.department) else panic("a value by team is only read at a team")
+}
+
+pub fn Dimensions.position(self, shape: Shape, axis: Axis, rank: Size) -> Size {
+  if is_by_team(shape, axis) { @teams[rank] } else { rank }
+}
+
+fn is_by_team(shape: Shape, axis: Axis) -> Bool { axis is :department and shape.level is :teams }
+
+pub fn Dimensions.entry_count(self, shape: Shape) -> Size {
+  @extent(shape, :department) * @extent(shape, :grade) * @extent(shape, :month)
+}
+
+// Numbers a value's entries from 0.
+pub fn Dimensions.index_of(self, shape: Shape, point: Point) -> Size {
+  var index: Size = 0
+  for axis in Axis.all {
+    index = index * @extent(shape, axis) + @rank(shape, axis, point)
+  }
+
+  index
+}
+
+// The reverse of `index_of`.
+pub fn Dimensions.point_at(self, shape: Shape, index: Size) -> Point {
+  (grades, months) = (@extent(shape, :grade), @extent(shape, :month))
+  Point {
+    department: @position(shape, :department, index / months / grades),
+    grade: index / months % grades,
+    month: index % months,
+  }
+}
+
+// Returns every point of the shape that differs from `point` only on the given axes.
+pub fn Dimensions.spread(self, shape: Shape, point: Point, axes: [Axis]) -> List<Point> {
+  var points: List<Point> = [point]
+  for axis in axes {
+    points = points.flat_map(start => {
+      List.filled_by(@extent(shape, axis), rank => start.moved(axis, @position(shape, axis, rank)))
+    })
+  }
+
+  points
+}
