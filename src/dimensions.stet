@@ -112,14 +112,18 @@ fn Dimensions.register(edit self, name: Str, axis: Axis, offset: Size) {
   @members[name] = Member { axis, position: @count(axis) }
 }
 
-// Reads `department`, `grade` or `month`.
-pub fn Dimensions.read_axis(self, edit input: Reader) -> Axis {
-  offset = input.offset()
-  axis = Axis.from_name(input.peek().spelling())
-    else fail input.expected("`department`, `grade` or `month`")
-  @demand_axis(axis, offset)
-  _ = input.next()
-  axis
+// Reads a list such as `grade, month`.
+pub fn Dimensions.read_axes(self, edit input: Reader) -> List<Axis> {
+  var axes = List<Axis>()
+  loop {
+    axis = Axis.from_name(input.peek().spelling())
+      else fail input.expected("`department`, `grade` or `month`")
+    offset = input.next().offset
+    @demand_axis(axis, offset)
+    if axes.has(axis) { fail problem(offset, "`{axis.name}` is listed twice") }
+    axes.push(axis)
+    if not input.eat(",") { return axes }
+  }
 }
 
 pub fn Dimensions.demand_axis(self, axis: Axis, offset: Size) {
