@@ -1,0 +1,41 @@
+fn refusal(source: Str) -> Text {
+  _ = parse(source) catch e { return e.located(source) }
+  "accepted"
+}
+
+fn formula(text: Str) -> Definition { parse("x = {text}").variables[0].definition }
+
+test "operators group as they do in a spreadsheet" {
+  expect formula("1 + 2 * 3") == formula("1 + (2 * 3)")
+  expect formula("1 - 2 - 3") == formula("(1 - 2) - 3")
+  expect formula("1 / 2 * 3") == formula("(1 / 2) * 3")
+  expect formula("-1 * 2 - -3") == formula("((-1) * 2) - (-3)")
+  expect formula("1 - 2 - 3") != formula("1 - (2 - 3)")
+}
+
+test "statements come in any order, and a formula keeps its text" {
+  parsed = parse("b = previous(b, a) # why\n  * 2\ninput a = 1\nmonths 2027-01 .. 2027-02")
+  expect parsed.variables.map(variable => (variable.name, variable.role))
+    == [("b", :result), ("a", :input)]
+  expect parsed.variables[0].text == "previous(b, a) * 2"
+}
+
+test "mistakes in formulas" {
+  expect refusal("# empty") == "1:1: the model has no inputs or formulas"
+  expect refusal("a = 1\ninput a = 2") == "2:7: `a` is defined twice"
+  expect refusal("a = b") == "1:5: `b` isn't defined"
+  expect refusal("a = mean(1)") == "1:5: there's no function `mean`"
+  expect refusal("a = 1 2") == "1:7: expected the end of the statement, but found `2`"
+  expect refusal("a = 2027-01") == "1:5: expected a number, a name or `(`, but found `2027-01`"
+  expect refusal("a = min(1)") == "1:10: expected `,`, but found `)`"
+  expect refusal("a = if(1, 2, 3)")
+    == "1:9: expected a comparison such as `>` or `=`, but found `,`"
+  expect refusal("a = round(1, 16)").starts_with("1:14: expected a number of decimal places")
+  expect refusal("a = previous(a, 0)") == "1:5: the model declares no months"
+  expect refusal("grades A\na = below(a)").starts_with("2:12: expected `,` and the value to use")
+}
+
+test "a formula that no cell could hold is refused before it fills the stack" {
+  expect refusal("a = " + each("(", "-", "round(").repeat(1000)).ends_with("nested too deeply")
+  expect refusal("a = 1" + "+1".repeat(5000)) == "1:1: this formula is too long for a cell"
+}
