@@ -5,6 +5,7 @@ import ./model {
   Comparison, Definition, Expression, Extreme, Model, Operator, Reference, Role, Rounding, Shift,
   Variable,
 }
+import ./number
 import ./problem { problem }
 import ./reader { Reader }
 import ./tokens { Token }
@@ -13,7 +14,14 @@ import ./tokens { Token }
 const max_formula_tokens = 8192
 const max_places = 15
 
-type Parser { dimensions: Dimensions, named: Map<Text, Size> = Map() }
+type Parser {
+  dimensions: Dimensions,
+  named: Map<Text, Size> = Map(),
+  steps: Map<Text, Step> = Map(),  // by their text, so that formulas can share them
+}
+
+// Steps are numbered after the named variables, in the order that they're made.
+type Step { number: Size, variable: Variable }
 
 // Statements may come in any order, so the dimensions and the names are collected first.
 pub fn parse(source: Str) -> Model {
@@ -33,6 +41,7 @@ pub fn parse(source: Str) -> Model {
 
   var variables = List<Variable>()
   for statement in definitions { variables.push(parser.read_variable(statement)) }
+  for _, step in parser.steps { variables.push(step.variable) }
   Model { dimensions: take parser.dimensions, variables }
 }
 
@@ -55,14 +64,23 @@ fn Parser.read_variable(edit self, statement: [Token]) -> Variable {
   }
 
   input.demand("=")
-  start = input.position
+  (start, earlier_steps) = (input.position, @steps.size)
   expression = @read_expression(edit input) catch TooDeep {} {
     fail problem(input.offset(), "this formula is nested too deeply")
   }
 
   input.demand_end()
   text = input.text_since(start)
-  Variable { name: name.text, role, offset: name.offset, text, definition: :formula(expression) }
+
+  // A formula that's just a total takes the place of the step that was made for it.
+  is_new_step = @steps.get(text) is some(step) and step.number >= @named.size + earlier_steps
+  definition: Definition = if is_new_step and @steps.swap_remove(text) is some(total) {
+    total.variable.definition
+  } else {
+    :formula(expression)
+  }
+
+  Variable { name: name.text, role, offset: name.offset, text, definition }
 }
 
 // Reads operands that are joined by operators of at least this precedence.
@@ -86,6 +104,18 @@ fn Parser.read_operand(edit self, edit input: Reader) -> Expression {
     return :negated(@read_expression(edit input, Operator.multiply.precedence + 1))
   }
 
+  start = input.position
+  operand = @read_primary(edit input)
+  if input.peek().spelling() != "[" { return operand }
+  variable = @variable_for(operand, input, start)
+  offset = input.next().offset
+  pins = @dimensions.read_members(edit input)
+  input.demand("]")
+  :reference(Reference { variable, pins, offset })
+}
+
+fn Parser.read_primary(edit self, edit input: Reader) -> Expression {
+  start = input.position
   if input.eat("(") {
     inner = @read_expression(edit input)
     input.demand(")")
@@ -97,17 +127,63 @@ fn Parser.read_operand(edit self, edit input: Reader) -> Expression {
   token = input.next()
   if token.kind is :numeral(value) { return :constant(value) }
   if input.eat("(") {
+    if token.text == "sum" or token.text == "rollup" {
+      definition = @read_total(edit input, token)
+      input.demand(")")
+      return whole(@add_step(definition, input, start), token.offset)
+    }
+
     call = @read_arguments(edit input, token)
     input.demand(")")
     return call
   }
 
   variable = @named.get(token.text) else fail problem(token.offset, "`{token.text}` isn't defined")
-  :reference(Reference { variable, pins: [], offset: token.offset })
+  whole(variable, token.offset)
+}
+
+fn whole(variable: Size, offset: Size) -> Expression {
+  :reference(Reference { variable, pins: [], offset })
+}
+
+// Returns a variable that holds the expression, which is what has been read since `start`.
+fn Parser.variable_for(edit self, expression: Expression, input: Reader, start: Size) -> Size {
+  if expression is :reference(reference) and reference.pins.is_empty() { return reference.variable }
+  @add_step(:formula(expression), input, start)
+}
+
+fn Parser.add_step(edit self, take definition: Definition, input: Reader, start: Size) -> Size {
+  text = input.text_since(start)
+  variable = Variable { name: text, role: :step, offset: input.offset_of(start), text, definition }
+  @steps.get_or_insert(text, Step { number: @named.size + @steps.size, variable }).number
+}
+
+// Reads an argument that needs cells of its own.
+fn Parser.read_source(edit self, edit input: Reader) -> Size {
+  start = input.position
+  expression = @read_expression(edit input)
+  @variable_for(expression, input, start)
+}
+
+fn Parser.read_total(edit self, edit input: Reader, function: Token) -> Definition {
+  source = @read_source(edit input)
+  if function.text == "rollup" { return :rollup(source) }
+  if not input.eat(",") { fail input.expected("`,` and the dimensions to add up") }
+  :sum(source, @dimensions.read_axes(edit input))
+}
+
+// Each grade gains the people who leave the grade below, and loses those who reach the grade above.
+// So nobody leaves the top grade, whatever number it's given.
+fn Parser.read_promotion(edit self, edit input: Reader, function: Token) -> Expression {
+  @dimensions.demand_axis(:grade, function.offset)
+  nobody: Expression = :constant(number.of(0))
+  arrivals: Expression = :shifted(:below, whole(@read_source(edit input), function.offset), nobody)
+  :arithmetic(:subtract, arrivals, :shifted(:above, arrivals, nobody))
 }
 
 fn Parser.read_arguments(edit self, edit input: Reader, function: Token) -> Expression {
   if function.text == "if" { return @read_choice(edit input) }
+  if function.text == "promote" { return @read_promotion(edit input, function) }
   if Extreme.from_name(function.text) is some(extreme) {
     var operands: List<Expression> = [@read_expression(edit input), @read_argument(edit input)]
     while input.eat(",") { operands.push(@read_expression(edit input)) }

@@ -39,3 +39,21 @@ test "a formula that no cell could hold is refused before it fills the stack" {
   expect refusal("a = " + each("(", "-", "round(").repeat(1000)).ends_with("nested too deeply")
   expect refusal("a = 1" + "+1".repeat(5000)) == "1:1: this formula is too long for a cell"
 }
+
+fn variable_names(formulas: Str) -> List<Text> {
+  parse("departments All(A, B)\ngrades G\ninput x = 1\n{formulas}").variables
+    .map(each_one => each_one.name)
+}
+
+test "a total inside a formula becomes a step, and so does a formula inside a total" {
+  expect variable_names("a = sum(x, grade)") == ["x", "a"]
+  expect variable_names("a = sum(x * 2, grade)") == ["x", "a", "x * 2"]
+  expect variable_names("a = rollup(x)[All] + (x + 1)[G]") == ["x", "a", "rollup(x)", "(x + 1)"]
+  expect variable_names("a = promote(x) + promote(x / 2)") == ["x", "a", "x / 2"]
+}
+
+test "formulas share a step that's spelled the same" {
+  expect variable_names("a = 1 / rollup(x)\nb = rollup(x)\nc = 2 / rollup(x)")
+    == ["x", "a", "b", "c", "rollup(x)"]
+  expect refusal("a = sum(a)") == "1:10: expected `,` and the dimensions to add up, but found `)`"
+}

@@ -9,6 +9,7 @@ pub fn Reader.new(statement: [Token]) -> Reader { Reader { tokens: statement } }
 
 pub fn Reader.peek(self) -> read Token { @tokens[@position] }
 pub fn Reader.offset(self) -> Size { @peek().offset }
+pub fn Reader.offset_of(self, position: Size) -> Size { @tokens[position].offset }
 pub fn Reader.is_at_end(self) -> Bool { @peek().kind is :end }
 
 pub fn Reader.next(edit self) -> Token {
