@@ -76,6 +76,20 @@ pub table Shift | axis: Axis | distance: Int {
   above         | :grade     | 1
 }
 
+pub fn Expression.operands(self) -> List<read Expression> {
+  match self {
+    :constant(_) | :reference(_) => []
+    :negated(operand) | :rounded(_, operand, _) => [operand]
+    :arithmetic(_, first, second) | :shifted(_, first, second) => [first, second]
+    :choice(_, left, right, chosen, other) => [left, right, chosen, other]
+    :extreme(_, operands) => {
+      var all = List<read Expression>()
+      for operand in operands { all.push(operand) }
+      all
+    }
+  }
+}
+
 pub fn Model.find(self, name: Str) -> Size? {
   @variables.find_where(variable => variable.name == name)
 }

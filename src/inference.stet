@@ -1,0 +1,101 @@
+// Works out which dimensions each variable has, and refuses formulas whose dimensions don't fit.
+import ./model { Expression, Model, Reference, Variable }
+import ./parser
+import ./problem { problem }
+import ./shapes { Axis, Shape }
+
+pub fn read_model(source: Str) -> Model {
+  var model = parser.parse(source)
+
+  // Formulas can refer to each other through `previous`, so all start as single numbers and grow
+  // until nothing changes. A shape never loses an axis, so that ends.
+  var has_changed = true
+  while has_changed {
+    has_changed = false
+    for position in 0..model.variables.size {
+      shape = shape_of_variable(model, model.variables[position])
+      if shape != model.variables[position].shape { has_changed = true }
+      model.variables[position].shape = shape
+    }
+  }
+
+  for variable in model.variables { check_variable(model, variable) }
+  model
+}
+
+fn shape_of_variable(model: Model, variable: Variable) -> Shape {
+  match variable.definition {
+    :given(input) => input.shape
+    :rollup(source) => Shape { ..model.variables[source].shape, level: :rolled_up }
+    :sum(source, axes) => without_all(model.variables[source].shape, axes)
+    :formula(expression) => shape_of(model, expression) else fail problem(
+      variable.offset,
+      "`{variable.name}` mixes a value by team with a rolled-up one; roll up both, or neither",
+    )
+  }
+}
+
+fn without_all(shape: Shape, axes: [Axis]) -> Shape {
+  var rest = shape
+  for axis in axes { rest = rest.without(axis) }
+  rest
+}
+
+fn shape_of(model: Model, expression: Expression) -> Shape? {
+  var shape = match expression {
+    :reference(reference) =>
+      without_all(model.variables[reference.variable].shape, reference.pins.map(pin => pin.axis))
+    :shifted(shift, _, _) => Shape {}.including(shift.axis)
+    else => Shape {}
+  }
+
+  for operand in expression.operands() { shape = try shape.joined(try shape_of(model, operand)) }
+  shape
+}
+
+fn check_variable(model: Model, variable: Variable) {
+  match variable.definition {
+    :given(_) => {}
+    :rollup(source) => check_total(model.variables[source], [:department], variable.offset)
+    :sum(source, axes) => check_total(model.variables[source], axes, variable.offset)
+    :formula(expression) => check_expression(model, expression)
+  }
+}
+
+fn check_total(source: Variable, axes: [Axis], offset: Size) {
+  // A total over departments only ever adds up teams.
+  claim if succeeds and axes.has(:department) { source.shape.level is :teams }
+
+  for axis in axes { demand_axis(source, axis, offset) }
+  if axes.has(:department) and source.shape.level is not :teams {
+    fail problem(
+      offset,
+      "`{source.name}` has subtotals already, so this would count departments along with their children",
+    )
+  }
+}
+
+fn check_expression(model: Model, expression: Expression) {
+  if expression is :reference(reference) { check_pins(model, reference) }
+  for operand in expression.operands() { check_expression(model, operand) }
+}
+
+fn check_pins(model: Model, reference: Reference) {
+  source = model.variables[reference.variable]
+  for pin in reference.pins {
+    demand_axis(source, pin.axis, reference.offset)
+    if model.dimensions.is_group(pin) and source.shape.level is :teams {
+      name = model.dimensions.name(:department, pin.position)
+      fail problem(
+        reference.offset,
+        "`{name}` isn't a team; for its subtotal, choose it from rollup({source.name})",
+      )
+    }
+  }
+}
+
+fn demand_axis(source: Variable, axis: Axis, offset: Size) {
+  if not source.shape.has(axis) {
+    fail problem(offset, "`{source.name}` doesn't vary by {axis.name}")
+  }
+}

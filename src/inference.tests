@@ -1,0 +1,43 @@
+import ./samples { small_with }
+
+// Returns the dimensions of x, or else the mistake.
+fn inferred(formulas: Str) -> Text {
+  source = small_with(formulas)
+  model = read_model(source) catch e { return e.located(source) }
+  model.variables[model.find("x") else panic("no x")].shape.text()
+}
+
+test "a formula has the dimensions of all its parts" {
+  expect inferred("x = 1 + 2") == ""
+  expect inferred("x = salary * hires") == "[grade, month]"
+  expect inferred("x = if(hires > 0, 1, max(opening, 2))") == "[department, grade, month]"
+  expect inferred("x = previous(1, 0)") == "[month]"
+  expect inferred("x = promote(1)") == "[grade]"
+}
+
+test "dimensions travel around a loop of formulas" {
+  expect inferred("x = previous(y, 0)\ny = z\nz = x + opening") == "[department, grade, month]"
+}
+
+test "totals and selections take dimensions away" {
+  expect inferred("x = sum(opening * hires, department, month)") == "[grade]"
+  expect inferred("x = opening[Lead]") == "[department]"
+  expect inferred("x = rollup(opening) * hires") == "[department with subtotals, grade, month]"
+  expect inferred("x = opening / rollup(opening)[Tech]") == "[department, grade]"
+}
+
+test "subtotals can't be added up again, however they're reached" {
+  total = each("sum(y, department)", "sum(y, grade, department)", "rollup(y)", "rollup(y + 1)")
+  source = each("rollup(opening)", "2 * rollup(opening)", "previous(y, rollup(opening))")
+  expect inferred("x = {total}\ny = {source}").contains("has subtotals already")
+}
+
+test "dimensions that don't fit" {
+  expect inferred("x = opening + rollup(opening)")
+    == "7:1: `x` mixes a value by team with a rolled-up one; roll up both, or neither"
+  expect inferred("x = sum(salary, month)") == "7:1: `salary` doesn't vary by month"
+  expect inferred("x = 1 + rollup(salary)") == "7:9: `salary` doesn't vary by department"
+  expect inferred("x = salary[Web]") == "7:11: `salary` doesn't vary by department"
+  expect inferred("x = opening[Tech]")
+    == "7:12: `Tech` isn't a team; for its subtotal, choose it from rollup(opening)"
+}

@@ -1,0 +1,11 @@
+// A small organization with inputs, for tests to add formulas to. It takes six lines.
+pub const small = """
+  departments All(Tech(Web, Data), Sales)
+  grades Junior, Senior, Lead
+  months 2027-01 .. 2027-03
+  input opening[department, grade] = Web: 4, 2, 1; Data: 10, 0, 1; Sales: 20, 6, 2
+  input salary[grade] = 60, 90, 120
+  input hires[month] = 1, 0, 2
+  """
+
+pub fn small_with(formulas: Str) -> Text { "{small}\n{formulas}" }
