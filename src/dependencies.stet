@@ -1,0 +1,116 @@
+// Numbers all of a model's entries, and finds which ones each is calculated from.
+//
+// The cells are checked against what this finds, so it shares no code with the lowering.
+import graph { Graph }
+import ./model { Entry, Expression, Model, Shift }
+import ./problem { Problem, problem }
+import ./shapes { Point }
+
+pub type Dependencies {
+  starts: List<Size>,  // the id of each variable's first entry
+  graph: Graph = Graph.new(),
+  pub readonly order: List<u32> = [],  // every id, after all the ones that it reads
+}
+
+pub fn Dependencies.new(model: Model) -> Dependencies {
+  var starts = List<Size>(), count: Size = 0
+  for variable in model.variables {
+    starts.push(count)
+    count += model.dimensions.entry_count(variable.shape)
+  }
+
+  var found = Dependencies { starts }
+  teams = teams_by_department(model)
+  for id in 0..count {
+    for source in sources_of(model, teams, found.entry(model, id)) {
+      source_id = found.id(model, source)
+      found.graph.add(source_id)
+    }
+
+    found.graph.end_node()
+  }
+
+  found.order = found.graph.reverse_toposort() catch cycle { fail found.circular(model, cycle) }
+  found
+}
+
+pub fn Dependencies.id(self, model: Model, entry: Entry) -> Size {
+  shape = model.variables[entry.variable].shape
+  @starts[entry.variable] + model.dimensions.index_of(shape, entry.point)
+}
+
+pub fn Dependencies.entry(self, model: Model, id: Size) -> Entry {
+  variable = @starts.partition_point(start => start <= id) - 1
+  shape = model.variables[variable].shape
+  Entry { variable, point: model.dimensions.point_at(shape, id - @starts[variable]) }
+}
+
+// The ids that an entry's definition mentions, once for each mention. Both branches of an `if`
+// count, since editing an input can switch between them.
+pub fn Dependencies.reads(self, id: Size) -> [u32] { @graph.successors(id) }
+
+fn Dependencies.circular(self, model: Model, cycle: graph.Cycle) -> Problem {
+  entries = cycle.nodes.map(id => @entry(model, id))
+  chain = (entries + [entries[0]]).map(entry => model.describe(entry)).join(" needs ")
+  problem(model.variables[entries[0].variable].offset, "circular definition: {chain}")
+}
+
+// Lists each team under itself and under every department above it.
+fn teams_by_department(model: Model) -> List<List<Size>> {
+  departments = model.dimensions.org.departments
+  var teams = List.filled(departments.size, List<Size>())
+  for team, department in departments {
+    var above: Size? = if department.is_team { team } else { none }
+    while above is some(head) {
+      teams[head].push(team)
+      above = departments[head].parent
+    }
+  }
+
+  teams
+}
+
+fn sources_of(model: Model, teams: [List<Size>], entry: Entry) -> List<Entry> {
+  match model.variables[entry.variable].definition {
+    :given(_) => []
+    :rollup(source) => teams[entry.point.department].map(team => {
+      Entry { variable: source, point: entry.point.moved(:department, team) }
+    })
+    :sum(source, axes) => {
+      points = model.dimensions.spread(model.variables[source].shape, entry.point, axes)
+      points.map(point => Entry { variable: source, point })
+    }
+    :formula(expression) => {
+      var sources = List<Entry>()
+      add_sources(model, expression, entry.point, edit sources)
+      sources
+    }
+  }
+}
+
+fn add_sources(model: Model, expression: Expression, point: Point, edit sources: List<Entry>) {
+  match expression {
+    :reference(reference) =>
+      sources.push(Entry { variable: reference.variable, point: point.pinned(reference.pins) })
+    :shifted(shift, operand, at_edge) => match neighbor(model, shift, point) {
+      some(moved) => add_sources(model, operand, moved, edit sources)
+      none => add_sources(model, at_edge, point, edit sources)
+    }
+    else => for operand in expression.operands() {
+      add_sources(model, operand, point, edit sources)
+    }
+  }
+}
+
+// Returns none before the first month, and beyond the lowest or the highest grade.
+pub fn neighbor(model: Model, shift: Shift, point: Point) -> Point? {
+  match shift {
+    :previous if point.month > 0 => Point { ..point, month: point.month - 1 }
+    :below if point.grade > 0 => Point { ..point, grade: point.grade - 1 }
+    :above if point.grade + 1 < model.dimensions.count(:grade) => Point {
+      ..point,
+      grade: point.grade + 1,
+    }
+    else => none
+  }
+}
