@@ -1,0 +1,114 @@
+// Calculates a model's entries from its own formulas, without any cells.
+import ./dependencies { Dependencies, neighbor }
+import ./model { Comparison, Entry, Expression, Model, Operator }
+import ./number { Number }
+import ./problem { problem }
+import ./shapes { Point }
+
+// This is about 5,000 digits. Multiplying last month's values together doubles their length every
+// month, so without a limit a three-line model could run for ever.
+const max_bits = 16_384
+
+const smallest_in_a_cell = 2.3e-308
+
+table Fault        | message: Str {
+  division_by_zero | "divides by zero; test for that with `if`"
+  out_of_range     | "needs a number that's too large or too small for a spreadsheet"
+  too_long         | "needs thousands of digits to stay exact; use `round` to shorten it"
+}
+
+// `values` has a number for each of the dependencies' ids.
+pub type Solution { pub readonly dependencies: Dependencies, pub readonly values: List<Number> }
+
+pub fn solve(model: Model) -> Solution {
+  dependencies = Dependencies.new(model)
+  values = List.filled(dependencies.order.size, number.of(0))
+  var solution = Solution { dependencies, values }
+  for step in 0..solution.values.size {
+    id = solution.dependencies.order[step]
+    entry = solution.dependencies.entry(model, id)
+    solution.values[id] = solution.calculate(model, entry, id) catch fault {
+      fail problem(
+        model.variables[entry.variable].offset,
+        "{model.describe(entry)} {fault.message}",
+      )
+    }
+  }
+
+  solution
+}
+
+pub fn Solution.value(self, model: Model, entry: Entry) -> read Number {
+  @values[@dependencies.id(model, entry)]
+}
+
+fn Solution.calculate(self, model: Model, entry: Entry, id: Size) -> Number {
+  match model.variables[entry.variable].definition {
+    :given(input) => in_range(input.values[model.dimensions.index_of(input.shape, entry.point)])
+    :formula(expression) => @evaluate(model, expression, entry.point)
+    :sum(_, _) | :rollup(_) => {
+      var total = number.of(0)
+      for source in @dependencies.reads(id) { total = in_range(total.plus(@values[source])) }
+      total
+    }
+  }
+}
+
+fn Solution.evaluate(self, model: Model, expression: Expression, point: Point) -> Number {
+  match expression {
+    :constant(value) => in_range(value)
+    :reference(reference) =>
+      @value(model, Entry { variable: reference.variable, point: point.pinned(reference.pins) })
+    :negated(operand) => @evaluate(model, operand, point).negated()
+    :arithmetic(operator, left, right) =>
+      in_range(apply(operator, @evaluate(model, left, point), @evaluate(model, right, point)))
+    :rounded(rounding, operand, places) =>
+      in_range(@evaluate(model, operand, point).rounded(places, rounding.mode))
+    :extreme(extreme, operands) => {
+      var best = @evaluate(model, operands[0], point)
+      for operand in operands[1..] {
+        value = @evaluate(model, operand, point)
+        if holds(if extreme is :min { :less } else { :greater }, value, best) { best = value }
+      }
+
+      best
+    }
+    :choice(comparison, left, right, chosen, other) => {
+      is_true = holds(comparison, @evaluate(model, left, point), @evaluate(model, right, point))
+      @evaluate(model, if is_true { chosen } else { other }, point)
+    }
+    :shifted(shift, operand, at_edge) => match neighbor(model, shift, point) {
+      some(moved) => @evaluate(model, operand, moved)
+      none => @evaluate(model, at_edge, point)
+    }
+  }
+}
+
+fn apply(operator: Operator, left: Number, right: Number) -> Number {
+  match operator {
+    :add => left.plus(right)
+    :subtract => left.minus(right)
+    :multiply => left.times(right)
+    :divide => left.divided_by(right) else fail Fault.division_by_zero
+  }
+}
+
+fn holds(comparison: Comparison, left: Number, right: Number) -> Bool {
+  order = left.compare(right)
+  match comparison {
+    :less => order < 0
+    :at_most => order <= 0
+    :equal => order == 0
+    :unequal => order != 0
+    :at_least => order >= 0
+    :greater => order > 0
+  }
+}
+
+fn in_range(take value: Number) -> Number {
+  if value.bit_length() < 1000 { return value }  // A float's exponent goes beyond 1000 either way.
+  if value.bit_length() > max_bits { fail Fault.too_long }
+  nearest = value.to_float() else fail Fault.out_of_range
+  if nearest.abs() < smallest_in_a_cell { fail Fault.out_of_range }
+  value
+}
