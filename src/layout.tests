@@ -1,0 +1,33 @@
+import ./inference { read_model }
+import ./samples { small_with }
+import ./shapes { Point }
+
+test "each role has its sheet, and months or else grades run across" {
+  model = read_model(small_with("x = opening * hires\ny = 2 * sum(salary, grade)"))
+  layout = Layout.new(model)
+  point = Point { department: 3, grade: 1, month: 2 }  // Data, Senior, 2027-03
+  cells = List.filled_by(6, variable => layout.cell(model, Entry { variable, point }).full_name())
+  expect cells
+    == ["Inputs!D6", "Inputs!D11", "Inputs!E15", "Results!E9", "Results!C17", "Workings!C5"]
+}
+
+fn refusal(source: Str) -> Text {
+  _ = Layout.new(read_model(source)) catch e { return e.located(source) }
+  "accepted"
+}
+
+test "a block has to fit on its sheet" {
+  expect refusal("months 2000-01 .. 3365-02\nx = previous(x, 0)") == "accepted"
+  expect refusal("months 2000-01 .. 3365-03\nx = previous(x, 0)")
+    == "2:1: `x` goes past a sheet's last column"
+
+  (teams, grades) = (List.filled_by(1024, i => "d{i}"), List.filled_by(1024, i => "g{i}"))
+  source = """
+    departments {teams.join(", ")}
+    grades {grades.join(", ")}
+    months 2027-01 .. 2027-01
+    input a[department] = 1
+    x = previous(below(a, 0), 0)
+    """
+  expect refusal(source) == "5:1: `x` goes past a sheet's last row"
+}
