@@ -3,6 +3,7 @@ import ./address { Address }
 import ./blocks { Block, Stack, Triple }
 import ./model { Entry, Model }
 import ./problem { problem }
+import ./shapes { Axis, Shape }
 
 // There's a block for each variable, in the model's order.
 pub type Layout { stack: Stack }
@@ -33,4 +34,14 @@ pub fn Layout.cell(self, model: Model, entry: Entry) -> Address {
     grade: model.dimensions.rank(shape, :grade, entry.point),
     month: model.dimensions.rank(shape, :month, entry.point),
   })
+}
+
+// The axis that runs across a block's columns, if any does.
+pub fn axis_across(shape: Shape) -> Axis? {
+  if shape.has_month { :month } else if shape.has_grade { :grade } else { none }
+}
+
+// The axes that run down a block's rows, with the outer one first.
+pub fn axes_down(shape: Shape) -> List<Axis> {
+  [Axis.grade, Axis.department].filter(axis => shape.has(axis) and axis_across(shape) != axis)
 }

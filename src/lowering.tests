@@ -1,0 +1,61 @@
+import ./inference { read_model }
+import ./samples { small_with }
+
+// Returns the formulas of x, or else the mistake in the model.
+fn lowered(formulas: Str) -> List<Text> {
+  source = small_with(formulas)
+  {
+    model = read_model(source)
+    layout = Layout.new(model)
+    host = model.find("x") else panic("no x")
+    shape = model.variables[host].shape
+    lowering = Lowering.new(model, layout, host)
+    model.dimensions.spread(shape, Point {}, shape.axes()).filter_map(at => lowering.formula(at))
+  } catch e {
+    [e.located(source)]
+  }
+}
+
+test "a reference is anchored where it doesn't move with the cell" {
+  expect lowered("x = opening * salary")[4] == "Inputs!D6*Inputs!D$11"
+  expect lowered("x = opening * hires")[5] == "Inputs!$D5*Inputs!E$15"
+  expect lowered("x = salary / salary[Junior]")[2] == "Inputs!E$11/Inputs!$C$11"
+}
+
+test "the previous month is the cell to the left" {
+  expect lowered("x = previous(x, 0) + hires")
+    == ["Inputs!C$15", "C$5+Inputs!D$15", "D$5+Inputs!E$15"]
+}
+
+test "a promotion takes from one grade what it gives to the next" {
+  expect lowered("x = promote(salary)")
+    == ["-Inputs!C$11", "Inputs!C$11-Inputs!D$11", "Inputs!D$11"]
+}
+
+test "totals are ranges of teams" {
+  expect lowered("x = rollup(opening)[Lead]")[0] == "Workings!$E5"
+  rolled = lowered("x = rollup(opening)")
+  expect [rolled[0], rolled[3], rolled[6]]
+    == ["SUM(Inputs!C5:C7)", "SUM(Inputs!C5:C6)", "Inputs!C5"]
+  expect lowered("x = sum(opening, grade)")[1] == "SUM(Inputs!$C6:$E6)"
+  expect lowered("x = sum(opening * hires, department, grade, month)")
+    == ["SUM(Workings!$C$5:$E$13)"]
+  expect lowered("y = opening * hires\nx = sum(y, grade)")[0] == "SUM(C5,C8,C11)"
+}
+
+test "parentheses are kept only where they're needed" {
+  expect lowered("x = ((1 + 2)) * (3 * 4) - (5 - 6) + (7 / 8)") == ["(1+2)*(3*4)-(5-6)+7/8"]
+  expect lowered("x = -(1 + 2) - -3 * --4%") == ["-(1+2)-(-3*(-(-0.04)))"]
+  expect lowered("x = if(1 + 1 <> -2, roundup(3, 1), min(4, 5))")
+    == ["IF(1+1<>-2,ROUNDUP(3,1),MIN(4,5))"]
+}
+
+test "a formula has to be within a spreadsheet's limits" {
+  expect lowered("x = " + "round(".repeat(64) + "1" + ")".repeat(64))[0].starts_with("ROUND(")
+  expect lowered("x = " + "round(".repeat(65) + "1" + ")".repeat(65))
+    == ["7:1: the formula for x nests more than the 64 functions that a spreadsheet allows"]
+  expect lowered("x = min(1" + ", 1".repeat(254) + ")")[0].starts_with("MIN(")
+  expect lowered("x = min(1" + ", 1".repeat(255) + ")")[0].contains("255 arguments")
+  expect lowered("x = 1" + "+1".repeat(4000))[0].size == 8001
+  expect lowered("x = hires" + " + hires".repeat(700))[0].contains("8,192 characters")
+}
