@@ -34,6 +34,8 @@ pub fn Dependencies.new(model: Model) -> Dependencies {
   found
 }
 
+pub fn Dependencies.first_id(self, variable: Size) -> Size { @starts[variable] }
+
 pub fn Dependencies.id(self, model: Model, entry: Entry) -> Size {
   shape = model.variables[entry.variable].shape
   @starts[entry.variable] + model.dimensions.index_of(shape, entry.point)

@@ -42,6 +42,12 @@ pub fn Solution.value(self, model: Model, entry: Entry) -> read Number {
   @values[@dependencies.id(model, entry)]
 }
 
+// A variable's values, in the order of `Dimensions.index_of`.
+pub fn Solution.values_of(self, model: Model, variable: Size) -> [Number] {
+  first = @dependencies.first_id(variable)
+  @values[first..first + model.dimensions.entry_count(model.variables[variable].shape)]
+}
+
 fn Solution.calculate(self, model: Model, entry: Entry, id: Size) -> Number {
   match model.variables[entry.variable].definition {
     :given(input) => in_range(input.values[model.dimensions.index_of(input.shape, entry.point)])

@@ -90,6 +90,10 @@ pub fn Expression.operands(self) -> List<read Expression> {
   }
 }
 
+pub fn Variable.definition_text(self) -> Text {
+  if @role is :result { "{@name} = {@text}" } else { @name }
+}
+
 pub fn Model.find(self, name: Str) -> Size? {
   @variables.find_where(variable => variable.name == name)
 }
