@@ -36,6 +36,19 @@ pub fn Layout.cell(self, model: Model, entry: Entry) -> Address {
   })
 }
 
+// Every entry's cell, in the order of the dependencies' ids.
+pub fn Layout.cells(self, model: Model) -> List<Address> {
+  var cells = List<Address>()
+  for position, variable in model.variables {
+    for index in 0..model.dimensions.entry_count(variable.shape) {
+      point = model.dimensions.point_at(variable.shape, index)
+      cells.push(@cell(model, Entry { variable: position, point }))
+    }
+  }
+
+  cells
+}
+
 // The axis that runs across a block's columns, if any does.
 pub fn axis_across(shape: Shape) -> Axis? {
   if shape.has_month { :month } else if shape.has_grade { :grade } else { none }

@@ -1,0 +1,30 @@
+// Turns a model's text into a workbook that has been checked against it.
+import ./audit { first_mismatch }
+import ./evaluation { Solution, solve }
+import ./generation { generate }
+import ./inference { read_model }
+import ./layout { Layout }
+import ./model { Model }
+import ./workbook { Workbook }
+
+// Only `compile` can make one, so an unchecked workbook can't be shown or saved.
+pub type Compiled {
+  pub readonly model: Model,
+  pub readonly layout: Layout,
+  pub readonly solution: Solution,
+  pub readonly workbook: Workbook,
+}
+
+// Fails with a Problem for a mistake in the model, and with a Mismatch for a bug in this program.
+pub fn compile(source: Str) -> Compiled {
+  claim if succeeds {
+    first_mismatch(result.model, result.layout, result.solution, result.workbook) is none
+  }
+
+  model = read_model(source)
+  layout = Layout.new(model)
+  solution = solve(model)
+  workbook = generate(source, model, layout, solution)
+  if first_mismatch(model, layout, solution, workbook) is some(mismatch) { fail mismatch }
+  Compiled { model, layout, solution, workbook }
+}

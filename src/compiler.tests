@@ -1,0 +1,71 @@
+import ./audit { Mismatch }
+import ./problem { Problem }
+import ./samples { small_with }
+
+table Atom   | text: Str {
+  opening    | "opening"
+  salary     | "salary"
+  hires      | "hires"
+  zero       | "0"
+  rate       | "12.5%"
+  last_month | "previous(x, 1)"
+  one_grade  | "opening[Senior]"
+  one_team   | "opening[Data]"
+  subtotal   | "rollup(opening)[Tech]"
+}
+
+// In a template, A stands for the formula so far and B for an atom. Each one is valid whatever
+// dimensions they have.
+table Wrapper | template: Str {
+  add         | "A + B"
+  subtract    | "B - (A)"
+  multiply    | "(A) * B"
+  divide      | "B / max(A, 0.3)"
+  negate      | "-(A)"
+  smallest    | "min(B, A, 50)"
+  round       | "round(A)"
+  round_up    | "roundup(A, 1)"
+  round_down  | "rounddown(A, 2)"
+  choose      | "if(A <= B, B, 7)"
+  branch      | "if(B <> 0, A, B)"
+  previous    | "previous(A, B)"
+  opening     | "previous(B, A)"
+  below       | "below(A, B)"
+  above       | "above(A, B)"
+  promote     | "promote(A)"
+  by_grade    | "sum(A + salary, grade)"
+  by_team     | "sum(A + opening, department)"
+  by_both     | "sum(A + opening, grade, department)"
+  rolled      | "rollup(A + opening)[Tech, Lead]"
+}
+
+test "a valid model compiles, and passes its audit" (start: Atom, steps: List<(Wrapper, Atom)>) {
+  var formula: Text = start.text
+  for (wrapper, atom) in steps.first_items(12) {
+    formula = wrapper.template.replace("B", atom.text).replace("A", formula)
+  }
+
+  source = small_with("""
+    x = {formula}
+    y = rollup(x + opening)
+    z = sum(y * hires, month) + (y + hires)[2027-02]
+    """)
+  outcome = {
+    _ = compile(source)
+    "compiled"
+  } catch e {
+    "{e}"
+  }
+
+  expect outcome == "compiled"
+}
+
+test "a damaged model is compiled or refused" (position: u16, replacement: Text) {
+  source =
+    small_with("x = previous(x, opening) + promote(round(opening * 5%))\ny = rollup(x)[Tech]")
+  at = Int(position) % source.size
+  _ = compile(source[..at] + replacement + source[at + 1..]) catch e {
+    expect e is Problem(_)
+    return
+  }
+}
