@@ -1,4 +1,3 @@
-import ./audit { Mismatch }
 import ./problem { Problem }
 import ./samples { small_with }
 

@@ -90,6 +90,11 @@ pub fn Expression.operands(self) -> List<read Expression> {
   }
 }
 
+// The name, in a form that brackets can follow.
+pub fn Variable.title(self) -> Text {
+  if @role is :step { "({@name})" } else { @name }
+}
+
 pub fn Variable.definition_text(self) -> Text {
   if @role is :result { "{@name} = {@text}" } else { @name }
 }
@@ -101,6 +106,5 @@ pub fn Model.find(self, name: Str) -> Size? {
 // As in "cost[Apps, Senior, 2027-03]".
 pub fn Model.describe(self, entry: Entry) -> Text {
   variable = @variables[entry.variable]
-  name = if variable.role is :step { "({variable.name})" } else { variable.name }
-  name + @dimensions.describe(variable.shape, entry.point)
+  variable.title() + @dimensions.describe(variable.shape, entry.point)
 }

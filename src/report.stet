@@ -1,0 +1,68 @@
+// Describes a compiled model for the terminal.
+import unicode { Align, format_table }
+import ./address { Address, column_name }
+import ./blocks { Block, label_columns }
+import ./compiler { Compiled }
+import ./number { Number }
+import ./workbook { Cell, Format }
+
+// A line for each variable, with its dimensions and its cells.
+pub fn outline(compiled: Compiled) -> Text {
+  var rows = List<List<Text>>()
+  for position, variable in compiled.model.variables {
+    cells = range_of(compiled.layout.block(position))
+    rows.push([cells, variable.title() + variable.shape.text()])
+  }
+
+  format_table(rows, [])
+}
+
+fn range_of(block: Block) -> Text {
+  first = Address { sheet: block.sheet, row: block.first_row(), column: label_columns }
+  last = Address { ..first, row: block.end_row() - 1, column: block.end_column() - 1 }
+  if first == last { first.full_name() } else { "{first.full_name()}:{last.local_name()}" }
+}
+
+pub fn summary(compiled: Compiled) -> Text {
+  inputs = compiled.model.variables.sum(variable => {
+    if variable.definition is :given(input) { input.values.size } else { 0 }
+  })
+
+  formulas = compiled.solution.values.size - inputs
+  "{inputs.with_noun("input", "inputs")} and {formulas.with_noun("formula", "formulas")} match the model exactly"
+}
+
+// A variable's block as it is on its sheet, with row numbers and column letters.
+pub fn grid(compiled: Compiled, variable: Size, shows_formulas: Bool) -> Text {
+  block = compiled.layout.block(variable)
+  cells = compiled.workbook.rows(block.sheet)
+  letters = List.filled_by(block.end_column(), column => column_name(column))
+  var rows: List<List<Text>> = [["{block.sheet.sheet}"] + letters]
+  for row in block.title_row + 1..block.end_row() {
+    rows.push(["{row + 1}"] + cells[row].map(cell => cell_text(cell, shows_formulas)))
+  }
+
+  alignments: List<Align> = List.filled_by(1 + block.end_column(), column => {
+    if column > label_columns and not shows_formulas { Align.right } else { Align.left }
+  })
+
+  "{cell_text(cells[block.title_row][0], false)}\n{format_table(rows, alignments)}"
+}
+
+fn cell_text(cell: Cell, shows_formulas: Bool) -> Text {
+  match cell.content {
+    :empty => ""
+    :label(text) => "  ".repeat(cell.style.indent) + text
+    :formula(text, _) if shows_formulas => "={text}"
+    :input(value) | :formula(_, value) => formatted(value, cell.style.format)
+  }
+}
+
+fn formatted(value: Number, format: Format) -> Text {
+  match format {
+    :general => value.exact_text()
+    :percent => "{value.times(number.of(100)).exact_text()}%"
+    :whole => value.to_fixed(0).with_commas()
+    :decimal => value.to_fixed(2).with_commas()
+  }
+}
