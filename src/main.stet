@@ -4,21 +4,32 @@ import io
 import system
 import ./audit { Mismatch }
 import ./compiler { Compiled, compile }
+import ./excel
 import ./problem { Problem }
 import ./report
+
+// Nothing is saved unless the model has compiled and passed its audit.
+claim before io.save(_, _, _) { compile returned _ }
+claim never uses files except [io.read_text, io.is_same_file, io.save]
 
 // Compiles a headcount model into spreadsheet cells.
 data Options { command: Command }
 
 type Command =
+  | build(model: cli.File, Build)                   // write the workbook
   | check(model: cli.File)                          // list each variable's dimensions and cells
   | show(model: cli.File, names: List<Text>, Show)  // print the named blocks, or all of them
+
+data Build {
+  out: cli.File,  // the .xlsx file to write
+}
 
 data Show {
   formulas: Bool,  // print formulas in place of values
 }
 
 Options is cli.Cli { command as "COMMAND" }
+Build is cli.Cli { out as "-o --out FILE" }
 Show is cli.Cli { formulas as "-f --formulas" }
 
 table Exit    | code: u8 {
@@ -54,6 +65,24 @@ fn print(text: Str) {
   }
 }
 
+fn build(model: cli.File, out: cli.File) {
+  compiled = load(model)
+  is_model = io.is_same_file(model.path(), out.path()) catch e {
+    fail failure(:not_written, e.unquoted())
+  }
+
+  if is_model {
+    fail failure(:bad_request, "the workbook would overwrite the model")
+  }
+
+  bytes = excel.encode(compiled.workbook) catch _ {
+    fail failure(:not_written, "the workbook is over 4 GiB, which is too large for its format")
+  }
+
+  io.save(out.path(), bytes) catch e { fail failure(:not_written, e.unquoted()) }
+  print("{out.text()}: {report.summary(compiled)}\n")
+}
+
 fn show(compiled: Compiled, names: [Text], options: Show) {
   var variables = List<Size>()
   for name in names {
@@ -71,6 +100,7 @@ fn show(compiled: Compiled, names: [Text], options: Show) {
 
 fn run(command: Command) {
   match command {
+    :build(model, options) => build(model, options.out)
     :check(model) => {
       compiled = load(model)
       print("{report.outline(compiled)}{report.summary(compiled)}\n")

@@ -1,5 +1,8 @@
 // These tests run the real main on a simulated machine.
-import server/scenarios { CommandResult, run_command, start_command, write_file }
+import server/scenarios {
+  CommandResult, check_all_or_nothing, check_concurrent, read_file, read_file_bytes, run_command,
+  start_command, write_file,
+}
 
 const model = """
   departments All(Web, Sales)
@@ -50,6 +53,42 @@ test "show prints a block's values or its formulas" with scenarios {
       """)
     expect run_command("show m.hc people -f").stdout.contains("=C6*(1+Inputs!$C$10)")
     expect run_command("show m.hc").stdout.count("(line ") == 5
+  })
+}
+
+test "build writes the same workbook every time" with scenarios {
+  with_tool(() => {
+    expect run_command("build m.hc -o a.xlsx")
+      == printed("a.xlsx: 3 inputs and 16 formulas match the model exactly")
+    expect run_command("build m.hc --out b.xlsx").exit_code == 0
+    expect read_file_bytes("a.xlsx") is some(bytes) and bytes.contains("<f>SUM(Results!C5:C6)</f>")
+    expect read_file_bytes("a.xlsx") == read_file_bytes("b.xlsx")
+  })
+}
+
+test "a refused build leaves the files as they were" with scenarios {
+  with_tool(() => {
+    write_file("bad.hc", "a = 1 / 0")
+    write_file("a.xlsx", "old")
+    expect run_command("build bad.hc -o a.xlsx").exit_code == 1
+    expect run_command("build m.hc -o ./m.hc")
+      == refused(2, "headcount: the workbook would overwrite the model")
+    expect run_command("build m.hc -o missing/a.xlsx").exit_code == 3
+    expect read_file("a.xlsx") == "old" and read_file("m.hc") == model
+  })
+}
+
+test "whatever fails, the workbook is the old one or the new one" with scenarios {
+  with_tool(() => {
+    write_file("a.xlsx", "old")
+    check_all_or_nothing("build m.hc -o a.xlsx")
+  })
+}
+
+test "two builds of one workbook act as if one ran after the other" with scenarios {
+  with_tool(() => {
+    write_file("other.hc", "a = 1")
+    check_concurrent("build m.hc -o a.xlsx", "build other.hc -o a.xlsx")
   })
 }
 
