@@ -4,6 +4,7 @@ import io
 import system
 import ./audit { Mismatch }
 import ./compiler { Compiled, compile }
+import ./drift { first_drift }
 import ./excel
 import ./problem { Problem }
 import ./report
@@ -59,6 +60,12 @@ fn load(model: cli.File) -> Compiled {
   }
 }
 
+fn warn_of_drift(compiled: Compiled) {
+  if first_drift(compiled) is some(drift) {
+    io.print_error("headcount: warning: {report.drift_warning(compiled, drift)}")
+  }
+}
+
 fn print(text: Str) {
   io.with_stdout(add => add(text)) catch e {
     fail failure(:not_written, "the output is incomplete: {e.unquoted()}")
@@ -80,6 +87,7 @@ fn build(model: cli.File, out: cli.File) {
   }
 
   io.save(out.path(), bytes) catch e { fail failure(:not_written, e.unquoted()) }
+  warn_of_drift(compiled)
   print("{out.text()}: {report.summary(compiled)}\n")
 }
 
@@ -103,6 +111,7 @@ fn run(command: Command) {
     :build(model, options) => build(model, options.out)
     :check(model) => {
       compiled = load(model)
+      warn_of_drift(compiled)
       print("{report.outline(compiled)}{report.summary(compiled)}\n")
     }
     :show(model, names, options) => show(load(model), names, options)

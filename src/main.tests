@@ -92,6 +92,17 @@ test "two builds of one workbook act as if one ran after the other" with scenari
   })
 }
 
+test "a cell that binary arithmetic may change gets a warning" with scenarios {
+  with_tool(() => {
+    write_file("edge.hc", "input rate = 29%\nleavers = rounddown(100 * rate)")
+    outcome = run_command(each("check edge.hc", "build edge.hc -o a.xlsx"))
+    expect outcome.exit_code == 0
+    expect outcome.stderr
+      == "headcount: warning: leavers is 29, but a spreadsheet calculates in "
+        + "binary, and may show 28 in Results!C5; try round(..., 9) on what it rounds or compares\n"
+  })
+}
+
 test "mistakes say where they are, and have their own exit codes" with scenarios {
   with_tool(() => {
     write_file("bad.hc", "a = 1\nb = a + c\n")

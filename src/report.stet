@@ -3,6 +3,7 @@ import unicode { Align, format_table }
 import ./address { Address, column_name }
 import ./blocks { Block, label_columns }
 import ./compiler { Compiled }
+import ./drift { Drift }
 import ./number { Number }
 import ./workbook { Cell, Format }
 
@@ -30,6 +31,19 @@ pub fn summary(compiled: Compiled) -> Text {
 
   formulas = compiled.solution.values.size - inputs
   "{inputs.with_noun("input", "inputs")} and {formulas.with_noun("formula", "formulas")} match the model exactly"
+}
+
+pub fn drift_warning(compiled: Compiled, drift: Drift) -> Text {
+  exact = approximate(compiled.solution.value(compiled.model, drift.entry))
+  binary = if drift.binary is some(value) { "{value}" } else { "an error" }
+  "{compiled.model.describe(drift.entry)} is {exact}, but a spreadsheet calculates in binary, and "
+    + "may show {binary} in {drift.at.full_name()}; "
+    + "try round(..., 9) on what it rounds or compares"
+}
+
+// An exact value can have thousands of digits.
+fn approximate(value: Number) -> Text {
+  if value.rounded(6, :down) == value { value.exact_text() } else { "about {value.to_fixed(6)}" }
 }
 
 // A variable's block as it is on its sheet, with row numbers and column letters.

@@ -1,0 +1,21 @@
+import ./compiler { compile }
+
+fn drift_of(formulas: Str) -> (Text, F64?)? {
+  compiled = compile("input rate = 29%\n{formulas}") catch _ { panic("the model compiles") }
+  drift = try first_drift(compiled)
+  (compiled.model.describe(drift.entry), drift.binary)
+}
+
+test "noise in the last digits isn't reported" {
+  expect drift_of("x = 100 * rate / 3 + round(-2.5) + roundup(-1.25, 1) + max(1, 2)") is none
+}
+
+test "a rounding or a comparison that binary tips over is reported where it starts" {
+  expect drift_of("y = x + 1\nx = rounddown(100 * rate)") == ("x", 28.0)
+  expect drift_of("x = if(100 * rate >= 29, 1, 0)") == ("x", 0.0)
+  expect drift_of("x = 1 / (rate + 0.00000000000000000001 - rate)") == ("x", none)
+}
+
+test "rounding off the noise first is a cure" {
+  expect drift_of("x = rounddown(round(100 * rate, 9))") is none
+}
