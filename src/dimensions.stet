@@ -3,7 +3,7 @@ import ./org { Org }
 import ./problem { problem }
 import ./reader { Reader }
 import ./shapes { Axis, Member, Point, Shape }
-import ./tokens { Token }
+import ./tokens { Token, spell_name }
 
 pub type Dimensions {
   pub readonly org: Org = Org.new(),
@@ -174,7 +174,11 @@ pub fn Dimensions.is_group(self, member: Member) -> Bool {
 
 // As in "[Apps, Senior, 2027-03]", or "" for a single number.
 pub fn Dimensions.describe(self, shape: Shape, point: Point) -> Text {
-  names = shape.axes().map(axis => @name(axis, point.on(axis)))
+  names = shape.axes().map(axis => {
+    name = @name(axis, point.on(axis))
+    if axis is :month { "{name}" } else { spell_name(name) }
+  })
+
   if names.is_empty() { "" } else { "[{names.join(", ")}]" }
 }
 

@@ -25,9 +25,9 @@ fn names(dimensions: Dimensions, shape: Shape) -> Text {
 
 test "a shape has an entry for each of its members" {
   dimensions = declared(sample)
-  expect names(dimensions, Shape { level: :teams }) == "[Platform][Apps][R & D]"
+  expect names(dimensions, Shape { level: :teams }) == "[Platform][Apps][\"R & D\"]"
   expect names(dimensions, Shape { level: :rolled_up })
-    == "[Company][Engineering][Platform][Apps][R & D]"
+    == "[Company][Engineering][Platform][Apps][\"R & D\"]"
   expect names(dimensions, Shape { has_month: true }) == "[2027-11][2027-12][2028-01]"
   expect dimensions.entry_count(Shape {}) == 1
 }

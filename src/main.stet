@@ -7,6 +7,7 @@ import ./compiler { Compiled, compile }
 import ./drift { first_drift }
 import ./excel
 import ./problem { Problem }
+import ./query { find_entry }
 import ./report
 
 // Nothing is saved unless the model has compiled and passed its audit.
@@ -20,6 +21,8 @@ type Command =
   | build(model: cli.File, Build)                   // write the workbook
   | check(model: cli.File)                          // list each variable's dimensions and cells
   | show(model: cli.File, names: List<Text>, Show)  // print the named blocks, or all of them
+  // explain a cell, as in Results!C5 or 'cost[Apps, 2027-03]'
+  | trace(model: cli.File, entry: Text)
 
 data Build {
   out: cli.File,  // the .xlsx file to write
@@ -115,6 +118,11 @@ fn run(command: Command) {
       print("{report.outline(compiled)}{report.summary(compiled)}\n")
     }
     :show(model, names, options) => show(load(model), names, options)
+    :trace(model, entry) => {
+      compiled = load(model)
+      id = find_entry(compiled, entry) catch e { fail failure(:bad_request, e.message) }
+      print(report.trace_of(compiled, id))
+    }
   }
 }
 

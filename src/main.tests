@@ -56,6 +56,37 @@ test "show prints a block's values or its formulas" with scenarios {
   })
 }
 
+test "trace explains a cell or an entry" with scenarios {
+  with_tool(() => {
+    entry = each("Results!D6", "people[Sales,2027-02]", "people[2027-02,Sales]")
+    expect run_command("trace m.hc {entry}") == printed("""
+      people[Sales, 2027-02] is 21.0125
+      model: people = previous(people, opening) * (1 + growth) (line 5)
+      cell:  Results!D6 =C6*(1+Inputs!$C$10)
+      reads:
+        Results!C6  people[Sales, 2027-01]  20.5
+        Inputs!C10  growth                  0.025
+      read by:
+        Workings!D5  (rollup(people))[All, 2027-02]    1071.6375
+        Workings!D7  (rollup(people))[Sales, 2027-02]  21.0125
+      """)
+  })
+}
+
+test "trace needs exactly one entry" with scenarios {
+  with_tool(() => {
+    expect run_command("trace m.hc growth").stdout.contains("cell:  Inputs!C10 2.5%\nread by:\n")
+    expect run_command("trace m.hc Results!A1")
+      == refused(2, "headcount: Results!A1 holds no number")
+    expect run_command("trace m.hc people[Web]")
+      == refused(2, "headcount: expected one entry of people[department, month]")
+    expect run_command("trace m.hc opening[All]")
+      == refused(2, "headcount: `opening` only has entries for teams")
+    expect run_command("trace m.hc opening[2027-01]").exit_code == 2
+    expect run_command("trace m.hc x") == refused(2, "headcount: `x` isn't defined")
+  })
+}
+
 test "build writes the same workbook every time" with scenarios {
   with_tool(() => {
     expect run_command("build m.hc -o a.xlsx")

@@ -33,6 +33,36 @@ pub fn summary(compiled: Compiled) -> Text {
   "{inputs.with_noun("input", "inputs")} and {formulas.with_noun("formula", "formulas")} match the model exactly"
 }
 
+// An entry's definition and formula, with the cells that it reads and the cells that read it.
+pub fn trace_of(compiled: Compiled, id: Size) -> Text {
+  dependencies = compiled.solution.dependencies
+  entry = dependencies.entry(compiled.model, id)
+  at = compiled.layout.cell(compiled.model, entry)
+  (cells, block) = (compiled.workbook.rows(at.sheet), compiled.layout.block(entry.variable))
+  var text = "{compiled.model.describe(entry)} is {approximate(compiled.solution.values[id])}\n"
+  text.add("model: {cell_text(cells[block.title_row][0], false)}\n")
+  text.add("cell:  {at.full_name()} {cell_text(cells[at.row][at.column], true)}\n")
+
+  var readers = List<u32>()
+  for other in dependencies.order.sorted() {
+    if dependencies.reads(other).any(source => source == id) { readers.push(other) }
+  }
+
+  text.add(entry_list(compiled, "reads", Set.of(dependencies.reads(id)).keys()))
+  text + entry_list(compiled, "read by", readers)
+}
+
+fn entry_list(compiled: Compiled, heading: Str, ids: [u32]) -> Text {
+  if ids.is_empty() { return "" }
+  rows: List<List<Text>> = ids.map(id => {
+    entry = compiled.solution.dependencies.entry(compiled.model, id)
+    at = compiled.layout.cell(compiled.model, entry)
+    ["", at.full_name(), compiled.model.describe(entry), approximate(compiled.solution.values[id])]
+  })
+
+  "{heading}:\n{format_table(rows, [])}"
+}
+
 pub fn drift_warning(compiled: Compiled, drift: Drift) -> Text {
   exact = approximate(compiled.solution.value(compiled.model, drift.entry))
   binary = if drift.binary is some(value) { "{value}" } else { "an error" }

@@ -28,6 +28,12 @@ pub fn Token.spelling(self) -> Text {
   if @kind is :quoted { "\"{@text}\"" } else { @text }
 }
 
+// Puts a department's or a grade's name in quotes, if a model would have to.
+pub fn spell_name(name: Str) -> Text {
+  is_word = not starts_with_shape(name, "0") and name.bytes.all(byte => word_characters.has(byte))
+  if is_word { name } else { "\"{name}\"" }
+}
+
 // Returns each statement's tokens. A statement starts at the left margin, and goes on over any
 // indented lines.
 pub fn statements(source: Str) -> List<List<Token>> {

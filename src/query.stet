@@ -1,0 +1,39 @@
+// Finds the entry that a person asks about, by its cell or by its name.
+import ./cell_formula
+import ./compiler { Compiled }
+import ./model { Entry }
+import ./problem { problem }
+import ./reader { Reader }
+import ./shapes { Member, Point }
+import ./tokens
+
+// `query` is like `Results!E65` or `cost[Apps, Senior, 2027-03]`. Returns the entry's id.
+pub fn find_entry(compiled: Compiled, query: Str) -> Size {
+  if query.contains("!") and cell_formula.parse(query, :result) is some(:cell(at)) {
+    return compiled.layout.cells(compiled.model).find(at)
+      else fail problem(0, "{at.full_name()} holds no number")
+  }
+
+  model = compiled.model
+  statements = tokens.statements(query)
+  [statement] = statements else fail problem(0, "expected one cell or entry")
+  var input = Reader.new(statement), members = List<Member>()
+  name = input.next().text
+  variable = model.find(name) else fail problem(0, "`{name}` isn't defined")
+  if input.eat("[") {
+    members = model.dimensions.read_members(edit input)
+    input.demand("]")
+  }
+
+  input.demand_end()
+  shape = model.variables[variable].shape
+  if members.size != shape.axes().size or not members.all(member => shape.has(member.axis)) {
+    fail problem(0, "expected one entry of {name}{shape.text()}")
+  }
+
+  if shape.level is :teams and members.any(member => model.dimensions.is_group(member)) {
+    fail problem(0, "`{name}` only has entries for teams")
+  }
+
+  compiled.solution.dependencies.id(model, Entry { variable, point: Point {}.pinned(members) })
+}
