@@ -1,0 +1,31 @@
+#!/bin/sh
+# Builds a large company's plan: 400 teams, 8 grades and 60 months, which is over a million cells.
+set -eu
+
+awk 'BEGIN {
+  printf "departments Company("
+  for (division = 0; division < 20; division++) {
+    printf "%sD%d(", (division ? ", " : ""), division
+    for (team = 0; team < 20; team++) printf "%sT%d_%d", (team ? ", " : ""), division, team
+    printf ")"
+  }
+  print ")"
+}' > large.hc
+
+cat >> large.hc <<'END'
+grades L1, L2, L3, L4, L5, L6, L7, L8
+months 2027-01 .. 2031-12
+input opening[department, grade] = 25
+input hires[department, grade, month] = 1
+input attrition = 1.5%
+input promotion_rate = 2%
+input salary[grade] = 60_000, 75_000, 90_000, 110_000, 130_000, 160_000, 200_000, 250_000
+start = previous(headcount, opening)
+headcount = start + hires - round(start * attrition, 2) + promote(round(start * promotion_rate))
+cost = headcount * salary / 12
+budget = rollup(sum(cost, grade))
+people = rollup(headcount)
+END
+
+"$PROGRAM" build large.hc -o large.xlsx > out
+echo 'large.xlsx: 195,210 inputs and 1,019,340 formulas match the model exactly' | diff - out
