@@ -143,11 +143,18 @@ fn negated(operand: Piece) -> Piece {
   Piece { text, precedence: negation, nested_calls: operand.nested_calls }
 }
 
-// Leaves out the zeros that the first month and the outer grades would otherwise be full of.
+// Leaves out the zeros that the first month and the outer grades would otherwise be full of, and
+// writes a+(-b) as a-b.
 fn combined(operator: Operator, take left: Piece, take right: Piece) -> Piece {
   match operator {
     :add | :subtract if right.text == "0" => left
     :add if left.text == "0" => right
+    :add if right.precedence == negation => joined(
+      left,
+      "-",
+      Piece { ..right, text: right.text[1..], precedence: atom },
+      operator.precedence,
+    )
     :subtract if left.text == "0" => negated(right)
     else => joined(left, operator.symbol, right, operator.precedence)
   }

@@ -45,6 +45,7 @@ test "totals are ranges of teams" {
 
 test "parentheses are kept only where they're needed" {
   expect lowered("x = ((1 + 2)) * (3 * 4) - (5 - 6) + (7 / 8)") == ["(1+2)*(3*4)-(5-6)+7/8"]
+  expect lowered("x = 1 + -2 + (0 - (3 + 4))") == ["1-2-(3+4)"]
   expect lowered("x = -(1 + 2) - -3 * --4%") == ["-(1+2)-(-3*(-(-0.04)))"]
   expect lowered("x = if(1 + 1 <> -2, roundup(3, 1), min(4, 5))")
     == ["IF(1+1<>-2,ROUNDUP(3,1),MIN(4,5))"]
