@@ -147,14 +147,18 @@ table font_and_fill(look: Look) -> (Int, Int) {
 
 // The first three are built in.
 table format_id(format: Format) -> Int {
-  :general => 0
-  :whole   => 3
-  :decimal => 4
-  :percent => 164
+  :general  => 0
+  :whole    => 3
+  :decimal  => 4
+  :percent  => 164
+  :fraction => 165
 }
 
 const style_lists = """
-  <numFmts count="1"><numFmt numFmtId="164" formatCode="0.0#####%"/></numFmts>
+  <numFmts count="2">
+  <numFmt numFmtId="164" formatCode="0.0#####%"/>
+  <numFmt numFmtId="165" formatCode="0.0000"/>
+  </numFmts>
   <fonts count="3">
   <font><sz val="11"/><name val="Calibri"/></font>
   <font><b/><sz val="11"/><name val="Calibri"/></font>

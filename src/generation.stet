@@ -114,11 +114,12 @@ fn Generator.put_entries(edit self, position: Size, solution: Solution) {
   }
 }
 
-// An input shows whatever is typed into it, without rounding.
+// An input shows whatever is typed into it, without rounding. Rates and shares get more places.
 fn format_of(variable: Variable, values: [Number]) -> Format {
   if variable.definition is :given(input) {
     return if input.is_percent { :percent } else { :general }
   }
 
-  if values.all(value => value.is_whole()) { :whole } else { :decimal }
+  if values.all(value => value.is_whole()) { return :whole }
+  if values.all(value => value.rounded(0, :down).is_zero()) { :fraction } else { :decimal }
 }

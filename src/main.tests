@@ -52,6 +52,8 @@ test "show prints a block's values or its formulas" with scenarios {
       10             2.5%
       """)
     expect run_command("show m.hc people -f").stdout.contains("=C6*(1+Inputs!$C$10)")
+    write_file("rate.hc", "monthly = 5% / 12")
+    expect run_command("show rate.hc").stdout.ends_with(" 0.0042\n")
     expect run_command("show m.hc").stdout.count("(line ") == 5
   })
 }

@@ -107,6 +107,7 @@ fn formatted(value: Number, format: Format) -> Text {
     :general => value.exact_text()
     :percent => "{value.times(number.of(100)).exact_text()}%"
     :whole => value.to_fixed(0).with_commas()
+    :fraction => value.to_fixed(4)
     :decimal => value.to_fixed(2).with_commas()
   }
 }

@@ -7,7 +7,7 @@ import ./number { Number }
 pub type Content = empty | label(Text) | input(Number) | formula(text: Text, value: Number)
 
 pub type Look = plain | title | heading | subtotal | editable
-pub type Format = general | whole | decimal | percent
+pub type Format = general | whole | decimal | fraction | percent
 
 pub data Style {
   look: Look = :plain,
