@@ -1,10 +1,13 @@
 // Numbers all of a model's entries, and finds which ones each is calculated from.
 //
-// The cells are checked against what this finds, so it shares no code with the lowering.
+// The cells are checked against what this finds. So it has its own ways to find a neighbor and a
+// subtotal's teams, which mustn't be merged with the lowering's.
 import graph { Graph }
 import ./model { Entry, Expression, Model, Shift }
 import ./problem { Problem, problem }
 import ./shapes { Point }
+
+const max_named_in_circle = 6
 
 pub type Dependencies {
   starts: List<Size>,  // the id of each variable's first entry
@@ -53,7 +56,9 @@ pub fn Dependencies.reads(self, id: Size) -> [u32] { @graph.successors(id) }
 
 fn Dependencies.circular(self, model: Model, cycle: graph.Cycle) -> Problem {
   entries = cycle.nodes.map(id => @entry(model, id))
-  chain = (entries + [entries[0]]).map(entry => model.describe(entry)).join(" needs ")
+  var names = entries.first_items(max_named_in_circle).map(entry => model.describe(entry))
+  if entries.size > names.size { names.push("...") }
+  chain = (names + [names[0]]).join(" needs ")
   problem(model.variables[entries[0].variable].offset, "circular definition: {chain}")
 }
 

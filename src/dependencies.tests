@@ -28,3 +28,8 @@ test "a circle is refused, even in a branch that isn't taken" {
   expect read_by("x", "x = previous(y, 0)\ny = hires + sum(x, month)").contains("circular")
   expect read_by("x[Lead]", "x = below(x, 0) + salary") == "x[Senior] salary[Lead]"
 }
+
+test "a long circle is cut short" {
+  ring = List.filled_by(9, i => "v{i} = v{(i + 1) % 9}").join("\n")
+  expect read_by("v0", ring).ends_with("v4 needs v5 needs ... needs v0")
+}
