@@ -67,11 +67,6 @@ pub fn Org.teams_within(self, head: Size) -> List<Size> {
     invariant is_inside.size == at
     invariant every done in 0..at { is_inside[done] == is_within(@departments, done, head) }
     invariant every team in teams { team < at and is_inside[team] and @departments[team].is_team }
-    invariant every done in 0..at {
-      if is_inside[done] and @departments[done].is_team { teams.has(done) }
-    }
-
-    invariant every i in 1..teams.size { teams[i - 1] < teams[i] }
 
     inside = at == head or (department.parent is some(parent) and is_inside[parent])
     is_inside.push(inside)

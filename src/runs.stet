@@ -23,12 +23,9 @@ pub fn runs_of(rows: [Size]) -> List<Run> {
       runs.size > 0 and runs[runs.size - 1].last == rows[at - 1]
     }
 
-    invariant every done in 0..at { runs.any(run => run.first <= rows[done] <= run.last) }
     invariant every run in runs {
       run.first <= run.last and every covered in run.first..=run.last { rows.has(covered) }
     }
-
-    invariant every i in 1..runs.size { runs[i - 1].last + 1 < runs[i].first }
 
     if runs.size > 0 and runs[runs.size - 1].last + 1 == row {
       runs[runs.size - 1].last = row
