@@ -23,6 +23,11 @@ examples=$(dirname "$0")/../examples
 expect_exit 0 "$PROGRAM" check "$examples/plan.hc"
 expect_text out 'match the model exactly'
 
+# The model in the README is its first fenced block.
+awk '/^```/ { if (seen++) exit; next } seen' "$examples/../README.md" > readme.hc
+expect_exit 0 "$PROGRAM" build readme.hc -o readme.xlsx
+expect_text out 'readme.xlsx: 81 inputs'
+
 printf 'a = b\n' > bad.hc
 expect_exit 1 "$PROGRAM" check bad.hc
 expect_text err 'bad.hc:1:5:'
