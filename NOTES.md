@@ -13,7 +13,8 @@
 ## Rules that must always hold
 1. Every generated cell has the same exact value as its model entry.
 2. A subtotal never includes both a department and that department's own children, and it counts
-   each team below it once.
+   each team below it once. This is about the entries that a `sum` or a `rollup` adds up. A formula
+   may do as it likes with a chosen subtotal, such as `rollup(x)[Eng]`, even inside a `sum`.
 3. Each input has one editable cell, and every formula that depends on it refers to that cell.
 4. No two entries share a cell.
 5. A promotion never makes or loses a person.
@@ -26,7 +27,6 @@
 - Sheets aren't protected. Only inputs are unlocked, so protecting a sheet leaves just them editable.
 - Names are case-sensitive, and no two departments or grades can share one.
 - Nothing stops a headcount from being negative or fractional. That's up to the model's formulas.
-- Rule 2 covers `sum` and `rollup`. A formula can still add two chosen subtotals by hand.
 - Division by zero is a mistake unless it's in a branch of `if` that isn't taken. A block on Workings
   is calculated for all its entries, so the `if` has to be inside the `sum`, `rollup` or `promote`.
 - A circular definition is a mistake even in a branch that isn't taken, since an edit could take it.

@@ -63,6 +63,16 @@ A **formula** has the dimensions of its parts, so it doesn't list any.
 A rolled-up value can't be added up over departments again, or mixed with a value by team. For an
 average at each level, divide one rollup by another.
 
+**That protection stops at a chosen subtotal.** `rollup(x)[Eng]` no longer varies by department, so a
+formula can use it anywhere, as shares and allocations need to. Nothing warns you if that counts a
+team twice. With `departments Co(Eng(Plat, Apps), Sales)` and `input x[department] = 1, 2, 4`:
+
+| Formula | Gives | Because |
+|-|-|-|
+| `sum(x, department)` | 7 | each team counts once |
+| `rollup(x)[Eng] + x[Apps]` | 5 | Apps counts twice |
+| `sum(x + rollup(x)[Eng], department)` | 16 | Eng's 3 is added to each of the three teams |
+
 ## How far to trust it
 **Proved:**
 - The teams chosen for a `rollup` subtotal are exactly those at or below its department, once each,

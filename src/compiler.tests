@@ -59,6 +59,23 @@ test "a valid model compiles, and passes its audit" (start: Atom, steps: List<(W
   expect outcome == "compiled"
 }
 
+// Shares and allocations need chosen subtotals, so the rule on subtotals stops short of them.
+test "a formula may use a chosen subtotal, even if that counts a team twice" {
+  (formula, expected) = each(
+    ("sum(x, department)", "7"),
+    ("rollup(x)[Eng] + x[Apps]", "5"),
+    ("sum(x + rollup(x)[Eng], department)", "16"),
+    ("70 * x / rollup(x)[Co]", "10 20 40"),
+  )
+  compiled = compile("""
+    departments Co(Eng(Plat, Apps), Sales)
+    input x[department] = 1, 2, 4
+    y = {formula}
+    """)
+  values = compiled.solution.values_of(compiled.model, 1)
+  expect values.map(value => value.exact_text()).join(" ") == expected
+}
+
 test "a damaged model is compiled or refused" (position: u16, replacement: Text) {
   source =
     small_with("x = previous(x, opening) + promote(round(opening * 5%))\ny = rollup(x)[Tech]")
