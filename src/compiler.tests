@@ -76,6 +76,16 @@ test "a formula may use a chosen subtotal, even if that counts a team twice" {
   expect values.map(value => value.exact_text()).join(" ") == expected
 }
 
+test "a number that no cell can hold is refused, even in a branch that isn't taken" {
+  numeral = each("1{"0".repeat(309)}", "0.{"0".repeat(305)}1%", "0.{"0".repeat(4998)}1%")
+  message = "this number is too large or too small for a spreadsheet"
+  expect compile("x = if(1 > 0, 1, {numeral})") fails Problem { offset: 17, message: message }
+}
+
+test "the largest and the smallest powers of ten that a cell can hold compile" {
+  expect compile("input x = {each("1{"0".repeat(308)}", "0.{"0".repeat(306)}1")}") succeeds
+}
+
 test "a damaged model is compiled or refused" (position: u16, replacement: Text) {
   source =
     small_with("x = previous(x, opening) + promote(round(opening * 5%))\ny = rollup(x)[Tech]")

@@ -9,8 +9,6 @@ import ./shapes { Point }
 // month, so without a limit a three-line model could run for ever.
 const max_bits = 16_384
 
-const smallest_in_a_cell = 2.3e-308
-
 table Fault        | message: Str {
   division_by_zero | "divides by zero; test for that with `if`"
   out_of_range     | "needs a number that's too large or too small for a spreadsheet"
@@ -50,7 +48,7 @@ pub fn Solution.values_of(self, model: Model, variable: Size) -> [Number] {
 
 fn Solution.calculate(self, model: Model, entry: Entry, id: Size) -> Number {
   match model.variables[entry.variable].definition {
-    :given(input) => in_range(input.values[model.dimensions.index_of(input.shape, entry.point)])
+    :given(input) => input.values[model.dimensions.index_of(input.shape, entry.point)]
     :formula(expression) => @evaluate(model, expression, entry.point)
     :sum(_, _) | :rollup(_) => {
       var total = number.of(0)
@@ -62,7 +60,7 @@ fn Solution.calculate(self, model: Model, entry: Entry, id: Size) -> Number {
 
 fn Solution.evaluate(self, model: Model, expression: Expression, point: Point) -> Number {
   match expression {
-    :constant(value) => in_range(value)
+    :constant(value) => value
     :reference(reference) =>
       @value(model, Entry { variable: reference.variable, point: point.pinned(reference.pins) })
     :negated(operand) => @evaluate(model, operand, point).negated()
@@ -112,9 +110,7 @@ fn holds(comparison: Comparison, left: Number, right: Number) -> Bool {
 }
 
 fn in_range(take value: Number) -> Number {
-  if value.bit_length() < 1000 { return value }  // A float's exponent goes beyond 1000 either way.
   if value.bit_length() > max_bits { fail Fault.too_long }
-  nearest = value.to_float() else fail Fault.out_of_range
-  if nearest.abs() < smallest_in_a_cell { fail Fault.out_of_range }
+  if not value.fits_in_a_cell() { fail Fault.out_of_range }
   value
 }

@@ -1,6 +1,8 @@
 // Exact fractions of any size, which the model and the cells are both calculated in.
 import big { Integer, Nat }
 
+const smallest_in_a_cell = 2.3e-308
+
 // Always in lowest terms, so `==` compares values.
 pub type Number { numerator: Integer, denominator: Nat }
 
@@ -82,6 +84,12 @@ fn Number.in_units(self, places: Size, mode: Round) -> Integer {
 
 // Returns the nearest float, or none if the value is too large for one.
 pub fn Number.to_float(self) -> F64? { @numerator.divide_to_float(@denominator.to_integer()) }
+
+// Whether the value is within the range of a spreadsheet's numbers.
+pub fn Number.fits_in_a_cell(self) -> Bool {
+  if @bit_length() < 1000 { return true }  // A float's exponent goes beyond 1000 either way.
+  @to_float() is some(nearest) and nearest.abs() >= smallest_in_a_cell
+}
 
 // The length of the longer of the numerator and the denominator.
 pub fn Number.bit_length(self) -> Int {

@@ -78,6 +78,10 @@ fn read_token(edit input: scan.Scanner) -> Token {
 
   if starts_with_shape(input.rest, "0") {
     value = read_numeral(edit input)
+    if not value.fits_in_a_cell() {
+      fail problem(offset, "this number is too large or too small for a spreadsheet")
+    }
+
     return Token { kind: :numeral(value), text: input.text_since(offset), offset }
   }
 
