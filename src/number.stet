@@ -1,16 +1,29 @@
 // Exact fractions of any size, which the model and the cells are both calculated in.
 import big { Integer, Nat }
+import ./fractions { Fraction }
 
 const smallest_in_a_cell = 2.3e-308
 
 // Always in lowest terms, so `==` compares values.
 pub type Number { numerator: Integer, denominator: Nat }
+  claim @denominator.value() > 0
+
+pub spec fn Number.exact(self) -> Fraction {
+  Fraction { top: @numerator.value(), bottom: @denominator.value() }
+}
+
+pub spec fn Number.is_worth(self, fraction: Fraction) -> Bool { @exact().is_worth(fraction) }
 
 pub fn of(whole: Int) -> Number {
+  claim result.exact() == Fraction { top: whole }
+
   Number { numerator: Integer.from_int(whole), denominator: Nat.from_u64(1) }
 }
 
 fn reduced(numerator: Integer, denominator: Nat) -> Number {
+  proved require denominator.value() > 0
+  claim result.is_worth(Fraction { top: numerator.value(), bottom: denominator.value() })
+
   common = numerator.magnitude.gcd(denominator)
   Number {
     numerator: Integer.from_sign_and_magnitude(
@@ -21,8 +34,13 @@ fn reduced(numerator: Integer, denominator: Nat) -> Number {
   }
 }
 
-fn quotient(dividend: Nat, divisor: Nat) -> Nat {
-  (dividend.div_rem(divisor) else panic("a denominator is never zero")).quotient
+// The library's `gcd` isn't proved, so this checks that nothing is left over.
+fn quotient(dividend: Nat, factor: Nat) -> Nat {
+  claim result.value() * factor.value() == dividend.value()
+
+  division = dividend.div_rem(factor) else panic("a denominator is never zero")
+  if not division.remainder.is_zero() { panic("a common factor divides exactly") }
+  division.quotient
 }
 
 fn scaled(value: Integer, factor: Nat) -> Integer {
@@ -33,6 +51,15 @@ fn power_of_ten(exponent: Size) -> Nat { Nat.from_u64(10).pow(exponent) }
 
 // Reads digits with an optional decimal point, such as 12 or 0.035.
 pub fn parse(text: Str) -> Number? {
+  spec parts = text.cut('.')
+  spec decimals = parts.1 else "0"
+  claim if result is some(value) {
+    value.is_worth(Fraction {
+      top: value_of_digits(parts.0 + decimals, 10),
+      bottom: big.power(10, decimals.size),
+    })
+  }
+
   (whole, after_point) = text.cut('.')
   fraction = after_point else "0"
   if whole.is_empty() or fraction.is_empty() { return none }
@@ -40,26 +67,44 @@ pub fn parse(text: Str) -> Number? {
   reduced(digits.to_integer(), power_of_ten(fraction.size))
 }
 
-pub fn Number.is_zero(self) -> Bool { @numerator.is_zero() }
+pub fn Number.is_zero(self) -> Bool {
+  claim result == (@exact().top == 0)
+
+  @numerator.is_zero()
+}
+
 pub fn Number.is_whole(self) -> Bool { @denominator.to_u64() == 1 }
 
 pub fn Number.negated(self) -> Number {
+  claim result.exact() == @exact().negated()
+
   Number { numerator: @numerator.neg(), denominator: @denominator }
 }
 
 pub fn Number.plus(self, other: Number) -> Number {
+  claim result.is_worth(@exact().plus(other.exact()))
+
   sum = scaled(@numerator, other.denominator).add(scaled(other.numerator, @denominator))
   reduced(sum, @denominator.mul(other.denominator))
 }
 
-pub fn Number.minus(self, other: Number) -> Number { @plus(other.negated()) }
+pub fn Number.minus(self, other: Number) -> Number {
+  claim result.is_worth(@exact().minus(other.exact()))
+
+  @plus(other.negated())
+}
 
 pub fn Number.times(self, other: Number) -> Number {
+  claim result.is_worth(@exact().times(other.exact()))
+
   reduced(@numerator.mul(other.numerator), @denominator.mul(other.denominator))
 }
 
 // Returns none if the divisor is zero.
 pub fn Number.divided_by(self, divisor: Number) -> Number? {
+  claim (result is none) == (divisor.exact().top == 0)
+  claim if result is some(share) { @is_worth(share.exact().times(divisor.exact())) }
+
   if divisor.is_zero() { return none }
   @times(Number {
     numerator: Integer.from_sign_and_magnitude(divisor.numerator.negative, divisor.denominator),
@@ -69,17 +114,32 @@ pub fn Number.divided_by(self, divisor: Number) -> Number? {
 
 // Returns a number that's below, at or above zero, as self is below, at or above `other`.
 pub fn Number.compare(self, other: Number) -> Int {
+  claim (result < 0) == @exact().is_below(other.exact())
+  claim (result == 0) == @is_worth(other.exact())
+
   scaled(@numerator, other.denominator).compare(scaled(other.numerator, @denominator))
 }
 
 pub fn Number.rounded(self, places: Size, mode: Round) -> Number {
+  claim if mode is :down | :up | :half_up { result.is_worth(@exact().rounded(places, mode)) }
+
   reduced(@in_units(places, mode), power_of_ten(places))
 }
 
 // Returns the value as a count of units of the given decimal place.
 fn Number.in_units(self, places: Size, mode: Round) -> Integer {
-  scaled(@numerator, power_of_ten(places)).div_rounded(@denominator.to_integer(), mode)
-    else panic("a denominator is never zero")
+  claim if mode is :down | :up | :half_up { result.value() == @exact().rounded(places, mode).top }
+
+  dividend = scaled(@numerator, power_of_ten(places))
+  units =
+    dividend.div_rounded(@denominator.to_integer(), mode) else panic("a denominator is never zero")
+  proof rounds_as_a_spreadsheet(units.value(), dividend.value(), @denominator.value(), mode)
+  units
+}
+
+proof fn rounds_as_a_spreadsheet(whole: Int, top: Int, bottom: Int, mode: Round) {
+  require bottom > 0, big.is_rounded_quotient(whole, top, bottom, mode)
+  claim if mode is :down | :up | :half_up { whole == Fraction { top, bottom }.to_whole(mode) }
 }
 
 // Returns the nearest float, or none if the value is too large for one.

@@ -51,3 +51,20 @@ test "operations undo each other at any size" (a: Int, b: Divisor, c: Divisor, d
   expect left.times(right).divided_by(right) == left
   expect left.plus(right).compare(left).sign() == c.sign() * d.sign()
 }
+
+// The audit reads an input's value before it's written, so it can't see a slip in the writing.
+test "a decimal is written as it was typed" (whole: u64, zeros: u8, digits: u32) {
+  typed = "{whole}.{"0".repeat(zeros)}{digits}{each(1, 2, 5)}"
+  expect decimal(typed).exact_text() == typed
+  expect decimal(typed).negated().exact_text() == "-{typed}"
+  expect decimal("{whole}.000").exact_text() == "{whole}"
+}
+
+test "a common factor of any size is canceled" (a: Int, b: Divisor, factor: Divisor, count: u8) {
+  var top = of(a), bottom = of(b)
+  for _ in 0..count {
+    (top, bottom) = (top.times(of(factor)), bottom.times(of(factor)))
+  }
+
+  expect top.divided_by(bottom) == fraction(a, b)
+}
