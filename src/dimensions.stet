@@ -13,6 +13,14 @@ pub type Dimensions {
   months: List<Text> = [],
   members: Map<Text, Member> = Map(),
 }
+  // The teams are listed once each, in the order that they were declared.
+  claim @teams.size == @org.teams_before(@org.departments.size)
+  claim every rank, team in @teams { @org.has_team(team) and @org.teams_before(team) == rank }
+  claim every team in 0..@org.departments.size {
+    if @org.has_team(team) {
+      @team_ranks.get(team) is some(rank) and @teams.get(rank) == team
+    }
+  }
 
 pub fn Dimensions.new() -> Dimensions { Dimensions {} }
 
@@ -25,11 +33,12 @@ pub fn Dimensions.declare(edit self, statement: [Token]) -> Bool {
   _ = input.next()
   match axis {
     :department => {
-      @read_departments(edit input, none) catch TooDeep {} {
+      var org = Org.new()
+      @read_departments(edit input, edit org, none) catch TooDeep {} {
         fail problem(input.offset(), "the departments are nested too deeply")
       }
 
-      @list_teams()
+      @set_org(org)
     }
     :grade => @read_grades(edit input)
     :month => @read_months(edit input)
@@ -39,14 +48,14 @@ pub fn Dimensions.declare(edit self, statement: [Token]) -> Bool {
   true
 }
 
-fn Dimensions.read_departments(edit self, edit input: Reader, parent: Size?) {
+fn Dimensions.read_departments(edit self, edit input: Reader, edit org: Org, parent: Size?) {
   max_depth 250  // A cell can't be indented further.
 
   loop {
-    name = @read_new_name(edit input, :department)
-    department = @org.add(name, parent)
+    name = @read_new_name(edit input, Member { axis: :department, position: org.departments.size })
+    department = org.add(name, parent)
     if input.eat("(") {
-      @read_departments(edit input, department)
+      @read_departments(edit input, edit org, department)
       input.demand(")")
     }
 
@@ -54,18 +63,27 @@ fn Dimensions.read_departments(edit self, edit input: Reader, parent: Size?) {
   }
 }
 
-fn Dimensions.list_teams(edit self) {
-  for position, department in @org.departments {
+fn Dimensions.set_org(edit self, take org: Org) {
+  var teams = List<Size>(), ranks = Map<Size, Size>()
+  for position, department in org.departments {
+    invariant teams.size == org.teams_before(position)
+    invariant every rank, team in teams { org.has_team(team) and org.teams_before(team) == rank }
+    invariant every team in 0..position {
+      if org.has_team(team) { ranks.get(team) is some(rank) and teams.get(rank) == team }
+    }
+
     if department.is_team {
-      @team_ranks[position] = @teams.size
-      @teams.push(position)
+      ranks[position] = teams.size
+      teams.push(position)
     }
   }
+
+  (@org, @teams, @team_ranks) = (org, teams, ranks)
 }
 
 fn Dimensions.read_grades(edit self, edit input: Reader) {
   loop {
-    name = @read_new_name(edit input, :grade)
+    name = @read_new_name(edit input, Member { axis: :grade, position: @grades.size })
     @grades.push(name)
     if not input.eat(",") { return }
   }
@@ -79,7 +97,7 @@ fn Dimensions.read_months(edit self, edit input: Reader) {
   if last < first { fail problem(offset, "the last month is before the first") }
   for month in first..=last {
     name = "{(month / 12).zero_pad(4)}-{(month % 12 + 1).zero_pad(2)}"
-    @register(name, :month, offset)
+    @register(name, Member { axis: :month, position: @months.size }, offset)
     @months.push(name)
   }
 }
@@ -96,20 +114,23 @@ fn read_month(edit input: Reader) -> Int {
   fail input.expected("a month such as 2027-01")
 }
 
-fn Dimensions.read_new_name(edit self, edit input: Reader, axis: Axis) -> Text {
-  if input.peek().kind is not :word | :quoted { fail input.expected("the name of a {axis.name}") }
+fn Dimensions.read_new_name(edit self, edit input: Reader, member: Member) -> Text {
+  if input.peek().kind is not :word | :quoted {
+    fail input.expected("the name of a {member.axis.name}")
+  }
+
   token = input.next()
-  @register(token.text, axis, token.offset)
+  @register(token.text, member, token.offset)
   token.text
 }
 
 // Names are unique across the axes, so that `cost[Senior]` needn't say which axis it means.
-fn Dimensions.register(edit self, name: Str, axis: Axis, offset: Size) {
+fn Dimensions.register(edit self, name: Str, member: Member, offset: Size) {
   if @members.get(name) is some(other) {
     fail problem(offset, "`{name}` is already a {other.axis.name}")
   }
 
-  @members[name] = Member { axis, position: @count(axis) }
+  @members[name] = member
 }
 
 // Reads a list such as `grade, month`.
@@ -182,8 +203,44 @@ pub fn Dimensions.describe(self, shape: Shape, point: Point) -> Text {
   if names.is_empty() { "" } else { "[{names.join(", ")}]" }
 }
 
+// Whether a value of this shape has entries at this position on one of its axes.
+pub spec fn Dimensions.has_position(self, shape: Shape, axis: Axis, position: Int) -> Bool {
+  0 <= position < @count(axis)
+    and if axis is :department and shape.level is :teams { @org.has_team(position) }
+}
+
+// Whether a value of this shape has an entry at the point.
+pub spec fn Dimensions.has_point(self, shape: Shape, point: Point) -> Bool {
+  every axis: Axis {
+    if shape.has(axis) { @has_position(shape, axis, point.on(axis)) }
+  }
+}
+
+// How many of the members that a value has along an axis were declared before this position.
+pub spec fn Dimensions.members_before(self, shape: Shape, axis: Axis, position: Int) -> Int {
+  if not shape.has(axis) { return 0 }
+  if axis is :department and shape.level is :teams { @org.teams_before(position) } else { position }
+}
+
+pub spec fn Dimensions.members_along(self, shape: Shape, axis: Axis) -> Int {
+  if shape.has(axis) { @members_before(shape, axis, @count(axis)) } else { 1 }
+}
+
+// How many of a value's entries come before this one, by department, then grade and then month.
+pub spec fn Dimensions.entries_before(self, shape: Shape, point: Point) -> Int {
+  rows = @members_before(shape, :department, point.department) * @members_along(shape, :grade)
+    + @members_before(shape, :grade, point.grade)
+  rows * @members_along(shape, :month) + @members_before(shape, :month, point.month)
+}
+
+pub spec fn Dimensions.entries_in(self, shape: Shape) -> Int {
+  @members_along(shape, :department) * @members_along(shape, :grade) * @members_along(shape, :month)
+}
+
 // How many entries a value of this shape has along an axis.
 pub fn Dimensions.extent(self, shape: Shape, axis: Axis) -> Size {
+  claim result == @members_along(shape, axis)
+
   if not shape.has(axis) { return 1 }
   if is_by_team(shape, axis) { @teams.size } else { @count(axis) }
 }
@@ -191,6 +248,8 @@ pub fn Dimensions.extent(self, shape: Shape, axis: Axis) -> Size {
 // A rank counts from 0 along a value's extent. It only differs from a position for a value by team,
 // which skips the other departments.
 pub fn Dimensions.rank(self, shape: Shape, axis: Axis, point: Point) -> Size {
+  claim if @has_point(shape, point) { result == @members_before(shape, axis, point.on(axis)) }
+
   if not shape.has(axis) { return 0 }
   if not is_by_team(shape, axis) { return point.on(axis) }
   @team_ranks.get(point.department) else panic("a value by team is only read at a team")
@@ -203,11 +262,15 @@ pub fn Dimensions.position(self, shape: Shape, axis: Axis, rank: Size) -> Size {
 fn is_by_team(shape: Shape, axis: Axis) -> Bool { axis is :department and shape.level is :teams }
 
 pub fn Dimensions.entry_count(self, shape: Shape) -> Size {
+  claim result == @entries_in(shape)
+
   @extent(shape, :department) * @extent(shape, :grade) * @extent(shape, :month)
 }
 
 // Numbers a value's entries from 0.
 pub fn Dimensions.index_of(self, shape: Shape, point: Point) -> Size {
+  claim if @has_point(shape, point) { result == @entries_before(shape, point) }
+
   var index: Size = 0
   for axis in Axis.all {
     index = index * @extent(shape, axis) + @rank(shape, axis, point)
@@ -218,6 +281,10 @@ pub fn Dimensions.index_of(self, shape: Shape, point: Point) -> Size {
 
 // The reverse of `index_of`.
 pub fn Dimensions.point_at(self, shape: Shape, index: Size) -> Point {
+  claim if index < @entries_in(shape) {
+    @has_point(shape, result) and @entries_before(shape, result) == index
+  }
+
   (grades, months) = (@extent(shape, :grade), @extent(shape, :month))
   Point {
     department: @position(shape, :department, index / months / grades),
@@ -236,4 +303,26 @@ pub fn Dimensions.spread(self, shape: Shape, point: Point, axes: [Axis]) -> List
   }
 
   points
+}
+
+// An entry's ranks are within the value's extents, and no other entry has the same ones.
+pub proof fn Dimensions.ranks_differ(self, shape: Shape, a: Point, b: Point) {
+  require @has_point(shape, a), @has_point(shape, b)
+  claim every axis: Axis {
+    0 <= @members_before(shape, axis, a.on(axis)) < @members_along(shape, axis)
+  }
+
+  claim shape.is_same_entry(a, b) or any axis: Axis {
+    @members_before(shape, axis, a.on(axis)) != @members_before(shape, axis, b.on(axis))
+  }
+}
+
+// Every entry has an index, and no other entry has the same one.
+pub proof fn Dimensions.indexes_differ(self, shape: Shape, a: Point, b: Point) {
+  require @has_point(shape, a), @has_point(shape, b)
+  claim 0 <= @entries_before(shape, a) < @entries_in(shape)
+  claim shape.is_same_entry(a, b) == (@entries_before(shape, a) == @entries_before(shape, b))
+
+  @ranks_differ(shape, a, b)
+  @ranks_differ(shape, b, a)
 }

@@ -26,6 +26,14 @@ spec fn has_children(departments: [Department], head: Int) -> Bool {
   departments.any(child => child.parent is some(parent) and parent == head)
 }
 
+pub spec fn Org.has_team(self, position: Int) -> Bool {
+  0 <= position < @departments.size and @departments[position].is_team
+}
+
+pub spec fn Org.teams_before(self, position: Int) -> Int {
+  range_list(0, position).count(earlier => @has_team(earlier))
+}
+
 pub fn Org.new() -> Org { Org { departments: [] } }
 
 // Returns the new department's position.

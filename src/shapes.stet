@@ -24,6 +24,12 @@ pub fn Shape.has(self, axis: Axis) -> Bool {
 
 pub fn Shape.axes(self) -> List<Axis> { Axis.all.filter(axis => @has(axis)) }
 
+pub spec fn Shape.is_same_entry(self, a: Point, b: Point) -> Bool {
+  (@level is :absent or a.department == b.department)
+    and (not @has_grade or a.grade == b.grade)
+    and (not @has_month or a.month == b.month)
+}
+
 pub fn Shape.including(self, axis: Axis) -> Shape {
   match axis {
     :department => if @level is :absent { Shape { ..self, level: :teams } } else { self }
