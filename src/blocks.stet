@@ -7,7 +7,7 @@ import ./address { Address, max_columns, max_rows }
 import ./model { Role }
 
 pub const label_columns = 2
-const label_rows = 2
+pub const label_rows = 2
 const first_block_row = 2  // below the sheet's own title
 const gap_rows = 1
 
@@ -79,6 +79,14 @@ pub table Overflow | edge: Str {
 pub fn Stack.new() -> Stack { Stack {} }
 
 pub fn Stack.push(edit self, sheet: Role, extent: Triple, has_months: Bool) {
+  claim if succeeds {
+    @blocks.last() is some(added)
+      and @blocks == old @blocks + [added]
+      and added.sheet == sheet
+      and added.extent == extent
+      and added.has_months == has_months
+  }
+
   block = Block { sheet, title_row: @free_rows.get(sheet) else first_block_row, extent, has_months }
   if block.end_row() > max_rows { fail Overflow.too_tall }
   if block.end_column() > max_columns { fail Overflow.too_wide }

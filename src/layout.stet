@@ -1,14 +1,50 @@
 // Gives each of a model's entries its cell.
 import ./address { Address }
-import ./blocks { Block, Stack, Triple }
-import ./model { Entry, Model }
+import ./blocks { Block, Stack, Triple, label_columns, label_rows }
+import ./dimensions { Dimensions }
+import ./model { Entry, Model, Variable }
 import ./problem { problem }
 import ./shapes { Axis, Shape }
 
 // There's a block for each variable, in the model's order.
 pub type Layout { stack: Stack }
 
+// Whether the block is on the variable's sheet, and has a place for each of its entries.
+spec fn suits(block: Block, dimensions: Dimensions, variable: Variable) -> Bool {
+  block.sheet == variable.role
+    and block.has_months == variable.shape.has_month
+    and block.extent.department == dimensions.members_along(variable.shape, :department)
+    and block.extent.grade == dimensions.members_along(variable.shape, :grade)
+    and block.extent.month == dimensions.members_along(variable.shape, :month)
+}
+
+pub spec fn Layout.is_for(self, model: Model) -> Bool {
+  @stack.blocks.size == model.variables.size
+    and every at, block in @stack.blocks { suits(block, model.dimensions, model.variables[at]) }
+}
+
+// Whether this is the entry's cell. Members go down and across in the order that they were
+// declared.
+pub spec fn Layout.places(self, model: Model, entry: Entry, at: Address) -> Bool {
+  if not (model.has_entry(entry) and entry.variable < @stack.blocks.size) { return false }
+  (variable, dimensions) = (model.variables[entry.variable], model.dimensions)
+  department = dimensions.members_before(variable.shape, :department, entry.point.department)
+  grade = dimensions.members_before(variable.shape, :grade, entry.point.grade)
+  month = dimensions.members_before(variable.shape, :month, entry.point.month)
+  down = at.row - (@stack.blocks[entry.variable].title_row + label_rows)
+  across = at.column - label_columns
+  at.sheet == variable.role
+    and if variable.shape.has_month {
+      across == month
+        and down == grade * dimensions.members_along(variable.shape, :department) + department
+    } else {
+      across == grade and down == department
+    }
+}
+
 pub fn Layout.new(model: Model) -> Layout {
+  claim if succeeds { result.is_for(model) }
+
   var stack = Stack.new()
   for variable in model.variables {
     extent = Triple {
@@ -28,6 +64,8 @@ pub fn Layout.new(model: Model) -> Layout {
 pub fn Layout.block(self, variable: Size) -> Block { @stack.blocks[variable] }
 
 pub fn Layout.cell(self, model: Model, entry: Entry) -> Address {
+  claim if @is_for(model) and model.has_entry(entry) { @places(model, entry, result) }
+
   shape = model.variables[entry.variable].shape
   @block(entry.variable).cell(Triple {
     department: model.dimensions.rank(shape, :department, entry.point),
@@ -36,11 +74,27 @@ pub fn Layout.cell(self, model: Model, entry: Entry) -> Address {
   })
 }
 
+// Whether each of the cells is that of the entry whose id is its position.
+pub spec fn Layout.is_listed_in(self, model: Model, cells: [Address]) -> Bool {
+  every id, at in cells {
+    any entry: Entry { @places(model, entry, at) and model.id_of(entry) == id }
+  }
+}
+
 // Every entry's cell, in the order of the dependencies' ids.
 pub fn Layout.cells(self, model: Model) -> List<Address> {
+  claim result.size == model.id_count()
+  claim if @is_for(model) { @is_listed_in(model, result) }
+
   var cells = List<Address>()
   for position, variable in model.variables {
+    invariant cells.size == model.first_id(position)
+    invariant if @is_for(model) { @is_listed_in(model, cells) }
+
     for index in 0..model.dimensions.entry_count(variable.shape) {
+      invariant cells.size == model.first_id(position) + index
+      invariant if @is_for(model) { @is_listed_in(model, cells) }
+
       point = model.dimensions.point_at(variable.shape, index)
       cells.push(@cell(model, Entry { variable: position, point }))
     }
@@ -57,4 +111,22 @@ pub fn axis_across(shape: Shape) -> Axis? {
 // The axes that run down a block's rows, with the outer one first.
 pub fn axes_down(shape: Shape) -> List<Axis> {
   [Axis.grade, Axis.department].filter(axis => shape.has(axis) and axis_across(shape) != axis)
+}
+
+// No two entries share a cell, and no entry has two.
+pub proof fn Layout.cells_differ(
+  self,
+  model: Model,
+  a: Entry,
+  at_a: Address,
+  b: Entry,
+  at_b: Address,
+) {
+  require @is_for(model), @places(model, a, at_a), @places(model, b, at_b)
+  claim (at_a == at_b) == model.is_same_entry(a, b)
+
+  (shape_a, shape_b) = (model.variables[a.variable].shape, model.variables[b.variable].shape)
+  model.dimensions.ranks_differ(shape_a, a.point, a.point)
+  model.dimensions.ranks_differ(shape_b, b.point, b.point)
+  if a.variable == b.variable { model.dimensions.ranks_differ(shape_a, a.point, b.point) }
 }

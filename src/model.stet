@@ -99,6 +99,34 @@ pub fn Variable.definition_text(self) -> Text {
   if @role is :result { "{@name} = {@text}" } else { @name }
 }
 
+pub spec fn Model.has_entry(self, entry: Entry) -> Bool {
+  entry.variable < @variables.size
+    and @dimensions.has_point(@variables[entry.variable].shape, entry.point)
+}
+
+// Ids number all of a model's entries from 0, one variable after another.
+pub spec fn Model.first_id(self, variable: Int) -> Int {
+  claim result >= 0
+
+  if not 0 < variable <= @variables.size { return 0 }
+  @first_id(variable - 1) + @dimensions.entries_in(@variables[variable - 1].shape)
+}
+
+pub spec fn Model.id_count(self) -> Int { @first_id(@variables.size) }
+
+pub spec fn Model.id_of(self, entry: Entry) -> Int {
+  require @has_entry(entry)
+
+  @first_id(entry.variable)
+    + @dimensions.entries_before(@variables[entry.variable].shape, entry.point)
+}
+
+pub spec fn Model.is_same_entry(self, a: Entry, b: Entry) -> Bool {
+  require @has_entry(a)
+
+  a.variable == b.variable and @variables[a.variable].shape.is_same_entry(a.point, b.point)
+}
+
 pub fn Model.find(self, name: Str) -> Size? {
   @variables.find_where(variable => variable.name == name)
 }
@@ -107,4 +135,25 @@ pub fn Model.find(self, name: Str) -> Size? {
 pub fn Model.describe(self, entry: Entry) -> Text {
   variable = @variables[entry.variable]
   variable.title() + @dimensions.describe(variable.shape, entry.point)
+}
+
+pub proof fn Model.first_ids_rise(self, earlier: Int, later: Int) {
+  require 0 <= earlier <= later <= @variables.size
+  claim @first_id(earlier) <= @first_id(later)
+}
+
+// Every entry has an id, and no other entry has the same one.
+pub proof fn Model.ids_differ(self, a: Entry, b: Entry) {
+  require @has_entry(a), @has_entry(b)
+  claim @first_id(a.variable) <= @id_of(a) < @first_id(a.variable + 1) <= @id_count()
+  claim (@id_of(a) == @id_of(b)) == @is_same_entry(a, b)
+
+  @dimensions.indexes_differ(@variables[a.variable].shape, a.point, a.point)
+  @dimensions.indexes_differ(@variables[b.variable].shape, b.point, b.point)
+  @first_ids_rise(a.variable + 1, @variables.size)
+  if a.variable < b.variable { @first_ids_rise(a.variable + 1, b.variable) }
+  if b.variable < a.variable { @first_ids_rise(b.variable + 1, a.variable) }
+  if a.variable == b.variable {
+    @dimensions.indexes_differ(@variables[a.variable].shape, a.point, b.point)
+  }
 }
