@@ -2,7 +2,7 @@
 import ./org { Org }
 import ./problem { problem }
 import ./reader { Reader }
-import ./shapes { Axis, Member, Point, Shape }
+import ./shapes { Axis, Member, Point, Shape, combinations }
 import ./tokens { Token, spell_name }
 
 pub type Dimensions {
@@ -293,16 +293,53 @@ pub fn Dimensions.point_at(self, shape: Shape, index: Size) -> Point {
   }
 }
 
+// Whether `other` is at one of the shape's members on the given axes, and at `point` on the rest.
+pub spec fn Dimensions.is_along(
+  self,
+  shape: Shape,
+  point: Point,
+  axes: [Axis],
+  other: Point,
+) -> Bool {
+  every axis: Axis {
+    if axes.has(axis) {
+      @has_position(shape, axis, other.on(axis))
+    } else {
+      other.on(axis) == point.on(axis)
+    }
+  }
+}
+
 // Returns every point of the shape that differs from `point` only on the given axes.
 pub fn Dimensions.spread(self, shape: Shape, point: Point, axes: [Axis]) -> List<Point> {
-  var points: List<Point> = [point]
-  for axis in axes {
-    points = points.flat_map(start => {
-      List.filled_by(@extent(shape, axis), rank => start.moved(axis, @position(shape, axis, rank)))
-    })
+  require axes.all(axis => shape.has(axis))
+
+  // These are what a `sum` adds up, both in the model and in its cell.
+  claim every other: Point { result.has(other) == @is_along(shape, point, axes, other) }
+  claim result.all_distinct(other => other)
+
+  departments = @positions(shape, point, axes, :department)
+  grades = @positions(shape, point, axes, :grade)
+  months = @positions(shape, point, axes, :month)
+  combinations(departments, grades, months)
+}
+
+// The positions that `spread` visits on one axis.
+fn Dimensions.positions(self, shape: Shape, point: Point, axes: [Axis], axis: Axis) -> List<Size> {
+  proved require shape.has(axis) or not axes.has(axis)
+  claim every position: Size {
+    result.has(position)
+      == if axes.has(axis) {
+        @has_position(shape, axis, position)
+      } else {
+        position == point.on(axis)
+      }
   }
 
-  points
+  claim result.all_distinct(position => position)
+
+  if not axes.has(axis) { return [point.on(axis)] }
+  List.filled_by(@extent(shape, axis), rank => @position(shape, axis, rank))
 }
 
 // An entry's ranks are within the value's extents, and no other entry has the same ones.

@@ -5,6 +5,8 @@ import ./problem { problem }
 import ./shapes { Axis, Shape }
 
 pub fn read_model(source: Str) -> Model {
+  claim if succeeds { result.only_adds_up_teams() }
+
   var model = parser.parse(source)
 
   // Formulas can refer to each other through `previous`, so all start as single numbers and grow

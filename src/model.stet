@@ -127,6 +127,21 @@ pub spec fn Model.is_same_entry(self, a: Entry, b: Entry) -> Bool {
   a.variable == b.variable and @variables[a.variable].shape.is_same_entry(a.point, b.point)
 }
 
+// Whether every total over departments is of a value by team, and so never of other subtotals.
+pub spec fn Model.only_adds_up_teams(self) -> Bool {
+  every variable in @variables {
+    match variable.definition {
+      :sum(source, axes) => if axes.has(:department) { @is_by_team(source) }
+      :rollup(source) => @is_by_team(source)
+      :given(_) | :formula(_) => true
+    }
+  }
+}
+
+pub spec fn Model.is_by_team(self, variable: Int) -> Bool {
+  @variables.get(variable) is some(found) and found.shape.level is :teams
+}
+
 pub fn Model.find(self, name: Str) -> Size? {
   @variables.find_where(variable => variable.name == name)
 }

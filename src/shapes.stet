@@ -91,3 +91,54 @@ pub fn Point.pinned(self, members: [Member]) -> Point {
   for member in members { point = point.moved(member.axis, member.position) }
   point
 }
+
+pub fn combinations(departments: [Size], grades: [Size], months: [Size]) -> List<Point> {
+  proved require departments.all_distinct(at => at),
+    grades.all_distinct(at => at),
+    months.all_distinct(at => at)
+  claim every point: Point {
+    result.has(point)
+      == (departments.has(point.department) and grades.has(point.grade) and months.has(point.month))
+  }
+
+  claim result.all_distinct(point => point)
+
+  var points = List<Point>()
+  for d, department in departments {
+    invariant points.all_distinct(point => point)
+    invariant every point: Point {
+      points.has(point)
+        == (departments[..d].has(point.department)
+          and grades.has(point.grade)
+          and months.has(point.month))
+    }
+
+    spec earlier_departments = points
+    for g, grade in grades {
+      invariant points.all_distinct(point => point)
+      invariant every point: Point {
+        points.has(point)
+          == (earlier_departments.has(point)
+            or (point.department == department
+              and grades[..g].has(point.grade)
+              and months.has(point.month)))
+      }
+
+      spec earlier_grades = points
+      for m, month in months {
+        invariant points.all_distinct(point => point)
+        invariant every point: Point {
+          points.has(point)
+            == (earlier_grades.has(point)
+              or (point.department == department
+                and point.grade == grade
+                and months[..m].has(point.month)))
+        }
+
+        points.push(Point { department, grade, month })
+      }
+    }
+  }
+
+  points
+}
