@@ -3,6 +3,8 @@
 // The cells are checked against what this finds. So it has its own ways to find a neighbor and a
 // subtotal's teams, which mustn't be merged with the lowering's.
 import graph { Graph }
+import ./meaning { are_sources, mentions, shifted_point }
+import ./org { is_within }
 import ./model { Entry, Expression, Model, Shift }
 import ./problem { Problem, problem }
 import ./shapes { Point }
@@ -62,13 +64,44 @@ fn Dependencies.circular(self, model: Model, cycle: graph.Cycle) -> Problem {
   problem(model.variables[entries[0].variable].offset, "circular definition: {chain}")
 }
 
+// Whether each department's list has its teams once each, of those before position `end`.
+spec fn lists_teams(model: Model, teams: [List<Size>], end: Int) -> Bool {
+  every head, within in teams {
+    within.all_distinct(team => team) and every team: Size {
+      within.has(team) == (team < end and model.dimensions.org.has_team_within(team, head))
+    }
+  }
+}
+
 // Lists each team under itself and under every department above it.
 fn teams_by_department(model: Model) -> List<List<Size>> {
+  claim lists_teams(model, result, model.dimensions.count(:department))
+
   departments = model.dimensions.org.departments
   var teams = List.filled(departments.size, List<Size>())
   for team, department in departments {
+    invariant lists_teams(model, teams, team)
+
+    spec before = teams
     var above: Size? = if department.is_team { team } else { none }
     while above is some(head) {
+      invariant teams.size == before.size
+      invariant if above is some(next) {
+        department.is_team and every upper in 0..=next {
+          is_within(departments, team, upper) == is_within(departments, next, upper)
+        }
+      }
+
+      invariant every upper, within in teams {
+        is_passed = if above is some(next) { upper > next }
+        within
+          == if is_passed and model.dimensions.org.has_team_within(team, upper) {
+            before[upper] + [team]
+          } else {
+            before[upper]
+          }
+      }
+
       teams[head].push(team)
       above = departments[head].parent
     }
@@ -78,6 +111,9 @@ fn teams_by_department(model: Model) -> List<List<Size>> {
 }
 
 fn sources_of(model: Model, teams: [List<Size>], entry: Entry) -> List<Entry> {
+  proved require lists_teams(model, teams, model.dimensions.count(:department))
+  claim are_sources(model, entry, result)
+
   match model.variables[entry.variable].definition {
     :given(_) => []
     :rollup(source) => teams[entry.point.department].map(team => {
@@ -96,6 +132,10 @@ fn sources_of(model: Model, teams: [List<Size>], entry: Entry) -> List<Entry> {
 }
 
 fn add_sources(model: Model, expression: Expression, point: Point, edit sources: List<Entry>) {
+  claim every source: Entry {
+    sources.has(source) == ((old sources).has(source) or mentions(model, expression, point, source))
+  }
+
   match expression {
     :reference(reference) =>
       sources.push(Entry { variable: reference.variable, point: point.pinned(reference.pins) })
@@ -111,6 +151,8 @@ fn add_sources(model: Model, expression: Expression, point: Point, edit sources:
 
 // Returns none before the first month, and beyond the lowest or the highest grade.
 pub fn neighbor(model: Model, shift: Shift, point: Point) -> Point? {
+  claim result == shifted_point(model, shift, point)
+
   match shift {
     :previous if point.month > 0 => Point { ..point, month: point.month - 1 }
     :below if point.grade > 0 => Point { ..point, grade: point.grade - 1 }

@@ -12,8 +12,9 @@ pub type Org { pub readonly departments: List<Department> }
   }
 
 // Whether `member` is `head`, or is anywhere below it.
-spec fn is_within(departments: [Department], member: Int, head: Int) -> Bool {
+pub spec fn is_within(departments: [Department], member: Int, head: Int) -> Bool {
   decreases member
+  claim if result { 0 <= head <= member }
 
   if not 0 <= member < departments.size { return false }
   member == head
@@ -28,6 +29,10 @@ spec fn has_children(departments: [Department], head: Int) -> Bool {
 
 pub spec fn Org.has_team(self, position: Int) -> Bool {
   0 <= position < @departments.size and @departments[position].is_team
+}
+
+pub spec fn Org.has_team_within(self, member: Int, head: Int) -> Bool {
+  is_within(@departments, member, head) and not has_children(@departments, member)
 }
 
 pub spec fn Org.teams_before(self, position: Int) -> Int {

@@ -1,4 +1,5 @@
 // Which dimensions a value varies over.
+import ./meaning { chosen_point }
 
 pub type Axis = department | grade | month
 
@@ -87,6 +88,8 @@ pub fn Point.moved(self, axis: Axis, position: Size) -> Point {
 }
 
 pub fn Point.pinned(self, members: [Member]) -> Point {
+  claim result == chosen_point(self, members)
+
   var point = self
   for member in members { point = point.moved(member.axis, member.position) }
   point
