@@ -3,7 +3,7 @@
 // The cells are checked against what this finds. So it has its own ways to find a neighbor and a
 // subtotal's teams, which mustn't be merged with the lowering's.
 import graph { Graph }
-import ./meaning { are_sources, mentions, shifted_point }
+import ./meaning { are_source_ids, are_sources, mentions, shifted_point }
 import ./org { is_within }
 import ./model { Entry, Expression, Model, Shift }
 import ./problem { Problem, problem }
@@ -17,9 +17,46 @@ pub type Dependencies {
   pub readonly order: List<u32> = [],  // every id, after all the ones that it reads
 }
 
+// Whether it lists what each of the model's entries depends on, and has an order to calculate them
+// in.
+pub spec fn Dependencies.is_for(self, model: Model) -> Bool {
+  are_first_ids(model, @starts)
+    and @graph.node_count == model.id_count()
+    and @order.size == model.id_count()
+    and has_sources(model, @graph)
+    and @is_in_order()
+}
+
+spec fn are_first_ids(model: Model, starts: [Size]) -> Bool {
+  starts.size == model.variables.size and every at, start in starts { start == model.first_id(at) }
+}
+
+spec fn has_sources(model: Model, edges: Graph) -> Bool {
+  every entry: Entry {
+    if model.has_plain_entry(entry) and 0 <= model.id_of(entry) < edges.node_count {
+      are_source_ids(model, entry, edges.successors(model.id_of(entry)))
+    }
+  }
+}
+
+spec fn Dependencies.is_in_order(self) -> Bool {
+  (every id in 0..@order.size {
+    any other in @order { other == id }
+  })
+    and every step, id in @order {
+      id < @graph.node_count
+        and every source in @graph.successors(id) { @order[..step].has(source) }
+    }
+}
+
 pub fn Dependencies.new(model: Model) -> Dependencies {
+  claim if succeeds { result.is_for(model) }
+
   var starts = List<Size>(), count: Size = 0
   for variable in model.variables {
+    invariant count == model.first_id(starts.size)
+    invariant every at, start in starts { start == model.first_id(at) }
+
     starts.push(count)
     count += model.dimensions.entry_count(variable.shape)
   }
@@ -27,26 +64,53 @@ pub fn Dependencies.new(model: Model) -> Dependencies {
   var found = Dependencies { starts }
   teams = teams_by_department(model)
   for id in 0..count {
-    for source in sources_of(model, teams, found.entry(model, id)) {
-      source_id = found.id(model, source)
-      found.graph.add(source_id)
+    invariant found.graph.node_count == id and has_sources(model, found.graph)
+    invariant found.graph.first_edge(id) == found.graph.targets.size
+
+    entry = found.entry(model, id)
+    ids = sources_of(model, teams, entry).map(source => u32(found.id(model, source)))
+    prove are_source_ids(model, entry, ids)
+    prove every other: Entry {
+      if model.has_plain_entry(other) and model.id_of(other) == id { other == entry }
+    } by {
+      model.ids_differ(entry, other)
     }
 
-    found.graph.end_node()
+    add_node(edit found.graph, ids)
   }
 
   found.order = found.graph.reverse_toposort() catch cycle { fail found.circular(model, cycle) }
   found
 }
 
+fn add_node(edit edges: Graph, targets: [u32]) {
+  proved require edges.first_edge(edges.node_count) == edges.targets.size
+  claim edges.first_edge(edges.node_count) == edges.targets.size
+  claim edges.node_count == old edges.node_count + 1
+  claim edges.successors(old edges.node_count) == targets
+  claim every node in 0..old edges.node_count {
+    edges.successors(node) == (old edges).successors(node)
+  }
+
+  for target in targets { edges.add(target) }
+  edges.end_node()
+}
+
 pub fn Dependencies.first_id(self, variable: Size) -> Size { @starts[variable] }
 
 pub fn Dependencies.id(self, model: Model, entry: Entry) -> Size {
+  claim entry.variable < model.variables.size
+  claim if are_first_ids(model, @starts) { result == model.id_of(entry) }
+
   shape = model.variables[entry.variable].shape
   @starts[entry.variable] + model.dimensions.index_of(shape, entry.point)
 }
 
 pub fn Dependencies.entry(self, model: Model, id: Size) -> Entry {
+  claim if are_first_ids(model, @starts) and id < model.id_count() {
+    model.has_plain_entry(result) and model.id_of(result) == id
+  }
+
   variable = @starts.partition_point(start => start <= id) - 1
   shape = model.variables[variable].shape
   Entry { variable, point: model.dimensions.point_at(shape, id - @starts[variable]) }

@@ -16,6 +16,7 @@ pub type Dimensions {
   // The teams are listed once each, in the order that they were declared.
   claim @teams.size == @org.teams_before(@org.departments.size)
   claim every rank, team in @teams { @org.has_team(team) and @org.teams_before(team) == rank }
+  claim every team, _ in @team_ranks { @org.has_team(team) }
   claim every team in 0..@org.departments.size {
     if @org.has_team(team) {
       @team_ranks.get(team) is some(rank) and @teams.get(rank) == team
@@ -248,7 +249,7 @@ pub fn Dimensions.extent(self, shape: Shape, axis: Axis) -> Size {
 // A rank counts from 0 along a value's extent. It only differs from a position for a value by team,
 // which skips the other departments.
 pub fn Dimensions.rank(self, shape: Shape, axis: Axis, point: Point) -> Size {
-  claim if @has_point(shape, point) { result == @members_before(shape, axis, point.on(axis)) }
+  claim result == @members_before(shape, axis, point.on(axis))
 
   if not shape.has(axis) { return 0 }
   if not is_by_team(shape, axis) { return point.on(axis) }
@@ -269,7 +270,7 @@ pub fn Dimensions.entry_count(self, shape: Shape) -> Size {
 
 // Numbers a value's entries from 0.
 pub fn Dimensions.index_of(self, shape: Shape, point: Point) -> Size {
-  claim if @has_point(shape, point) { result == @entries_before(shape, point) }
+  claim result == @entries_before(shape, point)
 
   var index: Size = 0
   for axis in Axis.all {
@@ -282,7 +283,7 @@ pub fn Dimensions.index_of(self, shape: Shape, point: Point) -> Size {
 // The reverse of `index_of`.
 pub fn Dimensions.point_at(self, shape: Shape, index: Size) -> Point {
   claim if index < @entries_in(shape) {
-    @has_point(shape, result) and @entries_before(shape, result) == index
+    @has_point(shape, result) and shape.is_plain(result) and @entries_before(shape, result) == index
   }
 
   (grades, months) = (@extent(shape, :grade), @extent(shape, :month))

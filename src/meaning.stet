@@ -66,3 +66,13 @@ pub spec fn are_sources(model: Model, entry: Entry, sources: [Entry]) -> Bool {
   (variable.definition is :formula(_) or sources.all_distinct(source => source))
     and every source: Entry { sources.has(source) == depends_on(model, entry, source) }
 }
+
+pub spec fn are_source_ids(model: Model, entry: Entry, ids: [u32]) -> Bool {
+  any sources: List<Entry> {
+    are_sources(model, entry, sources)
+      and sources.size == ids.size
+      and every at, source in sources {
+        source.variable < model.variables.size and ids[at] == model.id_of(source)
+      }
+  }
+}

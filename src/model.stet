@@ -104,6 +104,10 @@ pub spec fn Model.has_entry(self, entry: Entry) -> Bool {
     and @dimensions.has_point(@variables[entry.variable].shape, entry.point)
 }
 
+pub spec fn Model.has_plain_entry(self, entry: Entry) -> Bool {
+  @has_entry(entry) and @variables[entry.variable].shape.is_plain(entry.point)
+}
+
 // Ids number all of a model's entries from 0, one variable after another.
 pub spec fn Model.first_id(self, variable: Int) -> Int {
   claim result >= 0
@@ -115,7 +119,7 @@ pub spec fn Model.first_id(self, variable: Int) -> Int {
 pub spec fn Model.id_count(self) -> Int { @first_id(@variables.size) }
 
 pub spec fn Model.id_of(self, entry: Entry) -> Int {
-  require @has_entry(entry)
+  require entry.variable < @variables.size
 
   @first_id(entry.variable)
     + @dimensions.entries_before(@variables[entry.variable].shape, entry.point)

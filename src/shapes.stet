@@ -25,6 +25,11 @@ pub fn Shape.has(self, axis: Axis) -> Bool {
 
 pub fn Shape.axes(self) -> List<Axis> { Axis.all.filter(axis => @has(axis)) }
 
+// Many points name one entry. The plain one is 0 on the axes that the shape doesn't have.
+pub spec fn Shape.is_plain(self, point: Point) -> Bool {
+  every axis: Axis { @has(axis) or point.on(axis) == 0 }
+}
+
 pub spec fn Shape.is_same_entry(self, a: Point, b: Point) -> Bool {
   (@level is :absent or a.department == b.department)
     and (not @has_grade or a.grade == b.grade)
