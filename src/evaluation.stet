@@ -1,6 +1,8 @@
 // Calculates a model's entries from its own formulas, without any cells.
 import ./dependencies { Dependencies, neighbor }
-import ./model { Comparison, Entry, Expression, Model, Operator }
+import ./fractions { Fraction }
+import ./meaning { direction_of, extreme_of, result_of, value_of }
+import ./model { Comparison, Entry, Expression, Model, Operator, Rounding }
 import ./number { Number }
 import ./problem { problem }
 import ./shapes { Point }
@@ -47,6 +49,8 @@ pub fn Solution.values_of(self, model: Model, variable: Size) -> [Number] {
 }
 
 fn Solution.calculate(self, model: Model, entry: Entry, id: Size) -> Number {
+  proved require @dependencies.is_for(model)
+
   match model.variables[entry.variable].definition {
     :given(input) => input.values[model.dimensions.index_of(input.shape, entry.point)]
     :formula(expression) => @evaluate(model, expression, entry.point)
@@ -59,6 +63,11 @@ fn Solution.calculate(self, model: Model, entry: Entry, id: Size) -> Number {
 }
 
 fn Solution.evaluate(self, model: Model, expression: Expression, point: Point) -> Number {
+  proved require @dependencies.is_for(model)
+  claim if succeeds {
+    value_of(model, @values, expression, point) is some(exact) and result.is_worth(exact)
+  }
+
   match expression {
     :constant(value) => value
     :reference(reference) =>
@@ -67,11 +76,14 @@ fn Solution.evaluate(self, model: Model, expression: Expression, point: Point) -
     :arithmetic(operator, left, right) =>
       in_range(apply(operator, @evaluate(model, left, point), @evaluate(model, right, point)))
     :rounded(rounding, operand, places) =>
-      in_range(@evaluate(model, operand, point).rounded(places, rounding.mode))
+      in_range(rounded(rounding, @evaluate(model, operand, point), places))
     :extreme(extreme, operands) => {
       var best = @evaluate(model, operands[0], point)
-      for operand in operands[1..] {
-        value = @evaluate(model, operand, point)
+      for at in 1..operands.size {
+        invariant extreme_of(model, @values, extreme, operands, at, point) is some(exact)
+          and best.is_worth(exact)
+
+        value = @evaluate(model, operands[at], point)
         if holds(if extreme is :min { :less } else { :greater }, value, best) { best = value }
       }
 
@@ -89,6 +101,16 @@ fn Solution.evaluate(self, model: Model, expression: Expression, point: Point) -
 }
 
 fn apply(operator: Operator, left: Number, right: Number) -> Number {
+  claim every a: Fraction {
+    every b: Fraction {
+      if succeeds and left.is_worth(a) and right.is_worth(b) {
+        result_of(operator, a, b) is some(exact) and result.is_worth(exact)
+      }
+    }
+  } by {
+    fractions.arithmetic_ignores_form(left.exact(), right.exact(), a, b)
+  }
+
   match operator {
     :add => left.plus(right)
     :subtract => left.minus(right)
@@ -97,7 +119,27 @@ fn apply(operator: Operator, left: Number, right: Number) -> Number {
   }
 }
 
+fn rounded(rounding: Rounding, value: Number, places: Size) -> Number {
+  claim every exact: Fraction {
+    if value.is_worth(exact) {
+      result.is_worth(exact.rounded(places, direction_of(rounding)))
+    }
+  } by {
+    fractions.rounding_ignores_form(value.exact(), exact, places, rounding.mode)
+  }
+
+  value.rounded(places, rounding.mode)
+}
+
 fn holds(comparison: Comparison, left: Number, right: Number) -> Bool {
+  claim every a: Fraction {
+    every b: Fraction {
+      if left.is_worth(a) and right.is_worth(b) { result == meaning.is_true(comparison, a, b) }
+    }
+  } by {
+    fractions.comparison_ignores_form(left.exact(), right.exact(), a, b)
+  }
+
   order = left.compare(right)
   match comparison {
     :less => order < 0

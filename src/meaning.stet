@@ -1,5 +1,7 @@
 // What a model's definitions mean, as README.md describes them. Only claims use this.
-import ./model { Entry, Expression, Model, Shift }
+import ./fractions { Fraction }
+import ./model { Comparison, Entry, Expression, Extreme, Model, Operator, Rounding, Shift }
+import ./number { Number }
 import ./shapes { Member, Point }
 
 // The point that `x[Senior, 2027-03]` reads.
@@ -74,5 +76,98 @@ pub spec fn are_source_ids(model: Model, entry: Entry, ids: [u32]) -> Bool {
       and every at, source in sources {
         source.variable < model.variables.size and ids[at] == model.id_of(source)
       }
+  }
+}
+
+// `values` has a number for each id.
+pub spec fn value_of_entry(model: Model, values: [Number], entry: Entry) -> Fraction? {
+  if entry.variable >= model.variables.size { return none }
+  id = model.id_of(entry)
+  if 0 <= id < values.size { values[id].exact() } else { none }
+}
+
+// What an expression comes to when the entries have these values, or none if it divides by zero.
+pub spec fn value_of(
+  model: Model,
+  values: [Number],
+  expression: Expression,
+  point: Point,
+) -> Fraction? {
+  match expression {
+    :constant(value) => value.exact()
+    :reference(reference) => value_of_entry(model, values, Entry {
+      variable: reference.variable,
+      point: chosen_point(point, reference.pins),
+    })
+    :negated(operand) => (try value_of(model, values, operand, point)).negated()
+    :arithmetic(operator, left, right) => result_of(
+      operator,
+      try value_of(model, values, left, point),
+      try value_of(model, values, right, point),
+    )
+    :rounded(rounding, operand, places) =>
+      (try value_of(model, values, operand, point)).rounded(places, direction_of(rounding))
+    :extreme(extreme, operands) =>
+      extreme_of(model, values, extreme, operands, operands.size, point)
+    :choice(comparison, left, right, chosen, other) => {
+      (first, second) =
+        (try value_of(model, values, left, point), try value_of(model, values, right, point))
+      if is_true(comparison, first, second) {
+        value_of(model, values, chosen, point)
+      } else {
+        value_of(model, values, other, point)
+      }
+    }
+    :shifted(shift, operand, at_edge) => match shifted_point(model, shift, point) {
+      some(moved) => value_of(model, values, operand, moved)
+      none => value_of(model, values, at_edge, point)
+    }
+  }
+}
+
+// The least or the greatest of the first `count` operands.
+pub spec fn extreme_of(
+  model: Model,
+  values: [Number],
+  extreme: Extreme,
+  operands: [Expression],
+  count: Int,
+  point: Point,
+) -> Fraction? {
+  if not 0 < count <= operands.size { return none }
+  last = try value_of(model, values, operands[count - 1], point)
+  if count == 1 { return last }
+  rest = try extreme_of(model, values, extreme, operands, count - 1, point)
+  match extreme {
+    :min => if last.is_below(rest) { last } else { rest }
+    :max => if rest.is_below(last) { last } else { rest }
+  }
+}
+
+pub spec fn result_of(operator: Operator, left: Fraction, right: Fraction) -> Fraction? {
+  match operator {
+    :add => left.plus(right)
+    :subtract => left.minus(right)
+    :multiply => left.times(right)
+    :divide => left.over(right)
+  }
+}
+
+pub spec fn is_true(comparison: Comparison, left: Fraction, right: Fraction) -> Bool {
+  match comparison {
+    :less => left.is_below(right)
+    :at_most => not right.is_below(left)
+    :equal => left.is_worth(right)
+    :unequal => not left.is_worth(right)
+    :at_least => not left.is_below(right)
+    :greater => right.is_below(left)
+  }
+}
+
+pub spec fn direction_of(rounding: Rounding) -> Round {
+  match rounding {
+    :round => :half_up
+    :roundup => :up
+    :rounddown => :down
   }
 }

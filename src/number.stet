@@ -102,6 +102,10 @@ pub fn Number.times(self, other: Number) -> Number {
 
 // Returns none if the divisor is zero.
 pub fn Number.divided_by(self, divisor: Number) -> Number? {
+  claim if result is some(share) {
+    @exact().over(divisor.exact()) is some(exact) and share.is_worth(exact)
+  }
+
   claim (result is none) == (divisor.exact().top == 0)
   claim if result is some(share) { @is_worth(share.exact().times(divisor.exact())) }
 
