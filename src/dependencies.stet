@@ -43,6 +43,7 @@ spec fn Dependencies.is_in_order(self) -> Bool {
   (every id in 0..@order.size {
     any other in @order { other == id }
   })
+    and @order.all_distinct(id => id)
     and every step, id in @order {
       id < @graph.node_count
         and every source in @graph.successors(id) { @order[..step].has(source) }
@@ -80,7 +81,15 @@ pub fn Dependencies.new(model: Model) -> Dependencies {
   }
 
   found.order = found.graph.reverse_toposort() catch cycle { fail found.circular(model, cycle) }
+  proof has_no_repeats(found.order)
   found
+}
+
+proof fn has_no_repeats(order: [u32]) {
+  require order.size < 1 << 32, every id in 0..order.size { order.has(u32(id)) }
+  claim order.all_distinct(id => id)
+
+  pigeonhole(range_list(0, order.size), id => id, order.map(id => Int(id)))
 }
 
 fn add_node(edit edges: Graph, targets: [u32]) {

@@ -1,11 +1,13 @@
 // Calculates a model's entries from its own formulas, without any cells.
 import ./dependencies { Dependencies, neighbor }
 import ./fractions { Fraction }
-import ./meaning { direction_of, extreme_of, result_of, value_of }
+import ./meaning { direction_of, extreme_of, meets_definition, result_of, total_of, value_of }
 import ./model { Comparison, Entry, Expression, Model, Operator, Rounding }
 import ./number { Number }
 import ./problem { problem }
 import ./shapes { Point }
+
+part proofs/evaluation
 
 // This is about 5,000 digits. Multiplying last month's values together doubles their length every
 // month, so without a limit a three-line model could run for ever.
@@ -20,19 +22,38 @@ table Fault        | message: Str {
 // `values` has a number for each of the dependencies' ids.
 pub type Solution { pub readonly dependencies: Dependencies, pub readonly values: List<Number> }
 
+// Whether every entry has the value that its definition gives, from the values of the others.
+pub spec fn Solution.solves(self, model: Model) -> Bool {
+  @dependencies.is_for(model) and @values.size == model.id_count() and every id, value in @values {
+    every entry: Entry {
+      if model.has_plain_entry(entry) and model.id_of(entry) == id {
+        meets_definition(model, @values, entry, @dependencies.reads(id), value)
+      }
+    }
+  }
+}
+
 pub fn solve(model: Model) -> Solution {
+  claim if succeeds { result.solves(model) }
+
   dependencies = Dependencies.new(model)
   values = List.filled(dependencies.order.size, number.of(0))
   var solution = Solution { dependencies, values }
   for step in 0..solution.values.size {
+    invariant solution.values.size == model.id_count()
+    invariant are_solved(model, solution.dependencies, solution.values, step)
+
     id = solution.dependencies.order[step]
     entry = solution.dependencies.entry(model, id)
-    solution.values[id] = solution.calculate(model, entry, id) catch fault {
+    value = solution.calculate(model, entry, id) catch fault {
       fail problem(
         model.variables[entry.variable].offset,
         "{model.describe(entry)} {fault.message}",
       )
     }
+
+    proof one_more_is_solved(model, solution.dependencies, solution.values, step, entry, value)
+    solution.values[id] = value
   }
 
   solution
@@ -49,14 +70,23 @@ pub fn Solution.values_of(self, model: Model, variable: Size) -> [Number] {
 }
 
 fn Solution.calculate(self, model: Model, entry: Entry, id: Size) -> Number {
-  proved require @dependencies.is_for(model)
+  proved require @dependencies.is_for(model), id < model.id_count()
+  claim if succeeds {
+    meets_definition(model, @values, entry, @dependencies.reads(id), result)
+  }
 
   match model.variables[entry.variable].definition {
     :given(input) => input.values[model.dimensions.index_of(input.shape, entry.point)]
     :formula(expression) => @evaluate(model, expression, entry.point)
     :sum(_, _) | :rollup(_) => {
       var total = number.of(0)
-      for source in @dependencies.reads(id) { total = in_range(total.plus(@values[source])) }
+      sources = @dependencies.reads(id)
+      for at, source in sources {
+        invariant total_of(@values, sources[..at]) is some(exact) and total.is_worth(exact)
+
+        total = in_range(apply(:add, total, @values[source]))
+      }
+
       total
     }
   }

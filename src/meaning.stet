@@ -4,6 +4,8 @@ import ./model { Comparison, Entry, Expression, Extreme, Model, Operator, Roundi
 import ./number { Number }
 import ./shapes { Member, Point }
 
+part proofs/meaning
+
 // The point that `x[Senior, 2027-03]` reads.
 pub spec fn chosen_point(point: Point, pins: [Member]) -> Point {
   pin = pins.last() else return point
@@ -169,5 +171,30 @@ pub spec fn direction_of(rounding: Rounding) -> Round {
     :round => :half_up
     :roundup => :up
     :rounddown => :down
+  }
+}
+
+pub spec fn total_of(values: [Number], ids: [u32]) -> Fraction? {
+  last = ids.last() else return Fraction { top: 0 }
+  (try total_of(values, ids[..ids.size - 1])).plus((try values.get(last)).exact())
+}
+
+// Whether `value` is what the entry's definition gives. `ids` are those of its sources.
+pub spec fn meets_definition(
+  model: Model,
+  values: [Number],
+  entry: Entry,
+  ids: [u32],
+  value: Number,
+) -> Bool {
+  variable = model.variables.get(entry.variable) else return false
+  match variable.definition {
+    :given(input) => {
+      index = model.dimensions.entries_before(input.shape, entry.point)
+      0 <= index < input.values.size and value == input.values[index]
+    }
+    :formula(expression) =>
+      value_of(model, values, expression, entry.point) is some(exact) and value.is_worth(exact)
+    :sum(_, _) | :rollup(_) => total_of(values, ids) is some(exact) and value.is_worth(exact)
   }
 }
