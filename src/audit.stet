@@ -17,7 +17,7 @@ pub table Flaw     | message: Str {
   unreadable       | "has a formula that can't be read"
   wrong_references | "doesn't refer to just the cells that its model entry depends on"
   wrong_result     | "doesn't calculate to its model entry's value"
-  stray            | "holds a number that isn't in the model"
+  stray            | "holds a number or is editable, but isn't in the model"
 }
 
 pub data Mismatch { at: Address, flaw: Flaw }
@@ -53,6 +53,7 @@ fn input_flaw(solution: Solution, workbook: Workbook, id: Size, at: Address) -> 
 fn formula_flaw(solution: Solution, workbook: Workbook, cells: [Address], id: Size) -> Flaw? {
   cell = workbook.get(cells[id]) else return :wrong_kind
   :formula(text, stored) = cell.content else return :wrong_kind
+  if cell.style.look is :editable { return :wrong_kind }
   if stored != solution.values[id] { return :wrong_value }
   formula = cell_formula.parse(text, cells[id].sheet) else return :unreadable
 
@@ -73,9 +74,9 @@ fn first_stray(workbook: Workbook, cells: [Address]) -> Address? {
   expected = Set.of(cells)
   for sheet in Role.all {
     for row, row_cells in workbook.rows(sheet) {
-      for column in 0..row_cells.size {
+      for column, cell in row_cells {
         at = Address { sheet, row, column }
-        if workbook.value(at) is not none and not expected.has(at) { return at }
+        if not cell.is_decoration() and not expected.has(at) { return at }
       }
     }
   }

@@ -18,6 +18,12 @@ test "operators have a spreadsheet's precedence" {
   expect result_of("1+1>=2") == "1" and result_of("1<>1") == "0"
 }
 
+test "each comparison, below, at and above its limit" {
+  (symbol, expected) =
+    each(("<", "100"), ("<=", "110"), ("=", "010"), ("<>", "101"), (">=", "011"), (">", "001"))
+  expect [9, 10, 11].map(left => result_of("{left}{symbol}A1")).join("") == expected
+}
+
 test "references, ranges and functions" {
   expect result_of("B2+$C$3+Inputs!A$1+AA1") == "1099"
   expect result_of("SUM(A1:B2,C3)") == "94"

@@ -18,6 +18,11 @@ pub data Style {
 
 pub data Cell { content: Content = :empty, style: Style = Style {} }
 
+// Whether the cell holds no number, and doesn't ask for one.
+pub fn Cell.is_decoration(self) -> Bool {
+  @content is :empty | :label(_) and @style.look is not :editable
+}
+
 pub type Workbook { sheets: List<List<List<Cell>>> }
 
 pub fn Workbook.new() -> Workbook { Workbook { sheets: Role.all.map(_ => List<List<Cell>>()) } }
