@@ -1,5 +1,6 @@
 // Turns a model's text into a workbook that has been checked against it.
-import ./audit { first_mismatch }
+import ./address { Address }
+import ./audit { first_mismatch, is_faithful }
 import ./evaluation { Solution, solve }
 import ./generation { generate }
 import ./inference { read_model }
@@ -14,6 +15,12 @@ pub type Compiled {
   pub readonly solution: Solution,
   pub readonly workbook: Workbook,
 }
+  claim @model.only_adds_up_teams()
+  claim @layout.is_for(@model)
+  claim @solution.solves(@model)
+  claim any cells: List<Address> {
+    @layout.is_listed_in(@model, cells) and is_faithful(@model, @solution, @workbook, cells)
+  }
 
 // Fails with a Problem for a mistake in the model, and with a Mismatch for a bug in this program.
 pub fn compile(source: Str) -> Compiled {

@@ -24,6 +24,7 @@ pub fn Cell.is_decoration(self) -> Bool {
 }
 
 pub type Workbook { sheets: List<List<List<Cell>>> }
+  claim @sheets.size == Role.all.size
 
 pub fn Workbook.new() -> Workbook { Workbook { sheets: Role.all.map(_ => List<List<Cell>>()) } }
 
