@@ -5,8 +5,12 @@ import ./evaluation { Solution, solve }
 import ./generation { generate }
 import ./inference { read_model }
 import ./layout { Layout }
-import ./model { Model }
+import ./meaning { depends_on }
+import ./model { Entry, Model }
+import ./org { is_within }
 import ./workbook { Workbook }
+
+part rules
 
 // Only `compile` can make one, so an unchecked workbook can't be shown or saved.
 pub type Compiled {

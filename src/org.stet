@@ -95,7 +95,7 @@ pub fn Org.teams_within(self, head: Size) -> List<Size> {
   teams
 }
 
-proof fn nothing_is_below_a_team(departments: [Department], member: Int, head: Int) {
+pub proof fn nothing_is_below_a_team(departments: [Department], member: Int, head: Int) {
   decreases member
   claim if is_within(departments, member, head) and member != head {
     has_children(departments, head)
