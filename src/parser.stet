@@ -7,6 +7,7 @@ import ./model {
 }
 import ./number
 import ./problem { problem }
+import ./promotion { keeps_everyone, promotion }
 import ./reader { Reader }
 import ./tokens { Token }
 
@@ -172,18 +173,15 @@ fn Parser.read_total(edit self, edit input: Reader, function: Token) -> Definiti
   :sum(source, @dimensions.read_axes(edit input))
 }
 
-// Each grade gains the people who leave the grade below, and loses those who reach the grade above.
-// So nobody leaves the top grade, whatever number it's given.
-fn Parser.read_promotion(edit self, edit input: Reader, function: Token) -> Expression {
-  @dimensions.demand_axis(:grade, function.offset)
-  nobody: Expression = :constant(number.of(0))
-  arrivals: Expression = :shifted(:below, whole(@read_source(edit input), function.offset), nobody)
-  :arithmetic(:subtract, arrivals, :shifted(:above, arrivals, nobody))
-}
-
 fn Parser.read_arguments(edit self, edit input: Reader, function: Token) -> Expression {
+  claim if succeeds and function.text == "promote" { keeps_everyone(result) }
+
   if function.text == "if" { return @read_choice(edit input) }
-  if function.text == "promote" { return @read_promotion(edit input, function) }
+  if function.text == "promote" {
+    @dimensions.demand_axis(:grade, function.offset)
+    return promotion(whole(@read_source(edit input), function.offset))
+  }
+
   if Extreme.from_name(function.text) is some(extreme) {
     var operands: List<Expression> = [@read_expression(edit input), @read_argument(edit input)]
     while input.eat(",") { operands.push(@read_expression(edit input)) }

@@ -43,7 +43,7 @@ class Model:
         roots = ", ".join(self.department(0) for _ in range(rng.randint(1, 2)))
         self.members = {
             "department": [name for name, below in self.children.items() if not below],
-            "grade": [f"G{i}" for i in range(rng.randint(1, 3))],
+            "grade": [f"G{i}" for i in range(rng.randint(1, 5))],
             "month": ["2027-11", "2027-12", "2028-01", "2028-02"][:rng.randint(1, 4)]}
         self.lines = [f"departments {roots}", "grades " + ", ".join(self.members["grade"]),
                       f"months 2027-11 .. {self.members['month'][-1]}"]
