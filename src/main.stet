@@ -14,6 +14,15 @@ import ./report
 claim before io.save(_, _, _) { compile returned _ }
 claim never uses files except [io.read_text, io.is_same_file, io.save]
 
+// What's saved is the encoding of the very workbook that was audited.
+claim before io.save(_, bytes, _) {
+  any compile(_) returned compiled {
+    any excel.encode(workbook) returned encoded {
+      identical(workbook, compiled.workbook) and bytes == encoded
+    }
+  }
+}
+
 // Compiles a headcount model into spreadsheet cells.
 data Options { command: Command }
 
