@@ -71,5 +71,6 @@ test "numbers that grow without bound are refused" {
   expect values_in(years + "x = previous(x * x, {each("2", "0.5")})")
     .contains("too large or too small")
   expect values_in(years + "x = previous(3.7 * x * (1 - x), 0.3)").contains("thousands of digits")
+  expect values("input y[grade] = 1{"0".repeat(308)}\nx = sum(y, grade)").contains("too large")
   expect values_in("input x = 1" + "0".repeat(400)).contains("too large or too small")
 }

@@ -12,6 +12,15 @@ test "a formula is saved with its value" {
     == `<c r="C5" s="1"><f>IF(A1&lt;2,1/4,0)</f><v>0.25</v></c>`
 }
 
+// The audit comes before the encoding, so it can't see a digit that's lost here.
+test "an input is saved with all its digits" {
+  typed =
+    each("0.000123456789012345", "999999999999999", "1{"0".repeat(300)}", "0.{"0".repeat(300)}7")
+  value = number.parse(typed) else panic("it's a decimal")
+  expect written(:input(value)) == "<c r=\"C5\" s=\"1\"><v>{typed}</v></c>"
+  expect written(:input(value.negated())) == "<c r=\"C5\" s=\"1\"><v>-{typed}</v></c>"
+}
+
 test "a label stays text, whatever it holds" {
   expect written(:label("=R&D<_x0041_>")).contains(">=R&amp;D&lt;_x005F_x0041_&gt;</t>")
 }
@@ -27,4 +36,19 @@ test "an empty sheet is left out" {
   workbook.put(Address { sheet: :result, row: 0, column: 0 }, Cell { content: :label("a") })
   bytes = encode(workbook)
   expect bytes.contains(`name="Results"`) and not bytes.contains(`name="Inputs"`)
+}
+
+test "formulas are recalculated on opening, and by default after each edit" {
+  expect sheet_list([:result]).contains(`<calcPr fullCalcOnLoad="1"/>`)
+}
+
+test "only an input's cell is yellow" {
+  look = each(Look.all)
+  fills = style_lists.lines().filter(line => line.starts_with("<fill>"))
+  expect fills[font_and_fill(look).1].contains("FFFFF7CC") == (look is :editable)
+}
+
+test "a percentage is shown as one, so that typing 3 over it means 3%" {
+  xml = style_sheet([Style { format: :percent }])
+  expect xml.contains(`<xf numFmtId="164"`) and xml.contains(`"164" formatCode="0.0#####%"`)
 }

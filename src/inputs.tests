@@ -35,6 +35,8 @@ test "mistakes in inputs" {
   expect outcome("[month] = 1, 2") == "1:11: expected one number for each month: 3, not 2"
   expect outcome("[grade] = Junior: 1; Junior: 2")
     == "1:22: an earlier row gives these same entries"
+  expect outcome("[department, grade] = 0; A, Junior: 1; Junior, A: 2")
+    == "1:40: an earlier row gives these same entries"
   expect outcome("[grade, month] = 1, 2")
     == "1:18: a list needs a row that leaves just one dimension open"
   expect outcome("[department] = All: 5")

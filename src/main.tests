@@ -146,6 +146,9 @@ test "mistakes say where they are, and have their own exit codes" with scenarios
   })
 }
 
+// No model is known to fail its audit, so no run reaches this.
+expect Exit.bug.code == 4
+
 test "a reader that goes away ends the tool with 141" with scenarios {
   with_tool(() => {
     process = start_command("show m.hc")

@@ -57,3 +57,18 @@ test "formulas share a step that's spelled the same" {
     == ["x", "a", "b", "c", "rollup(x)"]
   expect refusal("a = sum(a)") == "1:10: expected `,` and the dimensions to add up, but found `)`"
 }
+
+// The model is already wrong if a step is mixed up or dropped, so the audit would pass.
+test "a step stays when a later formula is just that total" {
+  expect variable_names("a = 1 / rollup(x)\nb = rollup(x)") == ["x", "a", "b", "rollup(x)"]
+}
+
+test "steps that differ only in their quotes aren't shared" {
+  parsed = parse("""
+    departments A, "A, G"
+    grades G
+    input x[department, grade] = 1
+    a = promote(x[A, G]) + promote(x["A, G"])
+    """)
+  expect parsed.variables.map(variable => variable.name) == ["x", "a", "x[A, G]", `x["A, G"]`]
+}
