@@ -172,11 +172,7 @@ fn first_stray(workbook: Workbook, cells: [Address]) -> Address? {
   }
 
   expected = Set.of(cells)
-  for position, sheet in Role.all {
-    invariant every at: Address {
-      if Int(at.sheet) < position { not is_stray(workbook, cells, at) }
-    }
-
+  for sheet in Role.all {
     for row, row_cells in workbook.rows(sheet) {
       invariant every at: Address {
         if at.sheet == sheet and at.row < row { not is_stray(workbook, cells, at) }

@@ -66,7 +66,6 @@ pub fn Dependencies.new(model: Model) -> Dependencies {
   teams = teams_by_department(model)
   for id in 0..count {
     invariant found.graph.node_count == id and has_sources(model, found.graph)
-    invariant found.graph.first_edge(id) == found.graph.targets.size
 
     entry = found.entry(model, id)
     ids = sources_of(model, teams, entry).map(source => u32(found.id(model, source)))

@@ -68,10 +68,6 @@ fn Dimensions.set_org(edit self, take org: Org) {
   var teams = List<Size>(), ranks = Map<Size, Size>()
   for position, department in org.departments {
     invariant teams.size == org.teams_before(position)
-    invariant every rank, team in teams { org.has_team(team) and org.teams_before(team) == rank }
-    invariant every team in 0..position {
-      if org.has_team(team) { ranks.get(team) is some(rank) and teams.get(rank) == team }
-    }
 
     if department.is_team {
       ranks[position] = teams.size
@@ -362,5 +358,4 @@ pub proof fn Dimensions.indexes_differ(self, shape: Shape, a: Point, b: Point) {
   claim shape.is_same_entry(a, b) == (@entries_before(shape, a) == @entries_before(shape, b))
 
   @ranks_differ(shape, a, b)
-  @ranks_differ(shape, b, a)
 }

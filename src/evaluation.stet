@@ -40,7 +40,6 @@ pub fn solve(model: Model) -> Solution {
   values = List.filled(dependencies.order.size, number.of(0))
   var solution = Solution { dependencies, values }
   for step in 0..solution.values.size {
-    invariant solution.values.size == model.id_count()
     invariant are_solved(model, solution.dependencies, solution.values, step)
 
     id = solution.dependencies.order[step]
@@ -166,8 +165,6 @@ fn holds(comparison: Comparison, left: Number, right: Number) -> Bool {
     every b: Fraction {
       if left.is_worth(a) and right.is_worth(b) { result == meaning.is_true(comparison, a, b) }
     }
-  } by {
-    fractions.comparison_ignores_form(left.exact(), right.exact(), a, b)
   }
 
   order = left.compare(right)

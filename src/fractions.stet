@@ -49,11 +49,6 @@ pub spec fn Fraction.rounded(self, places: Int, mode: Round) -> Fraction {
   Fraction { top: Fraction { top: @top * scale, bottom: @bottom }.to_whole(mode), bottom: scale }
 }
 
-pub proof fn worth_is_transitive(a: Fraction, b: Fraction, c: Fraction) {
-  require a.is_worth(b), b.is_worth(c)
-  claim a.is_worth(c)
-}
-
 // It doesn't matter how a fraction is written: 1/2 and 2/4 give results of the same worth.
 pub proof fn arithmetic_ignores_form(a: Fraction, b: Fraction, like_a: Fraction, like_b: Fraction) {
   require a.is_worth(like_a), b.is_worth(like_b)
@@ -61,12 +56,6 @@ pub proof fn arithmetic_ignores_form(a: Fraction, b: Fraction, like_a: Fraction,
   claim a.minus(b).is_worth(like_a.minus(like_b))
   claim a.times(b).is_worth(like_a.times(like_b))
   claim if a.over(b) is some(share) { like_a.over(like_b) is some(like) and share.is_worth(like) }
-}
-
-pub proof fn comparison_ignores_form(a: Fraction, b: Fraction, like_a: Fraction, like_b: Fraction) {
-  require a.is_worth(like_a), b.is_worth(like_b)
-  claim a.is_below(b) == like_a.is_below(like_b)
-  claim a.is_worth(b) == like_a.is_worth(like_b)
 }
 
 pub proof fn rounding_ignores_form(a: Fraction, like_a: Fraction, places: Int, mode: Round) {

@@ -89,7 +89,6 @@ pub fn Layout.cells(self, model: Model) -> List<Address> {
   var cells = List<Address>()
   for position, variable in model.variables {
     invariant cells.size == model.first_id(position)
-    invariant if @is_for(model) { @is_listed_in(model, cells) }
 
     for index in 0..model.dimensions.entry_count(variable.shape) {
       invariant cells.size == model.first_id(position) + index

@@ -74,9 +74,6 @@ pub proof fn a_formula_refers_to_its_sources(
   (model, workbook) = (compiled.model, compiled.workbook)
   ids = compiled.solution.dependencies.reads(model.id_of(entry))
   prove meaning.are_source_ids(model, entry, ids)
-  prove if depends_on(model, entry, source) {
-    any id in ids { id == model.id_of(source) }
-  }
 
   prove every cells: List<Address> {
     if compiled.layout.is_listed_in(model, cells)
@@ -84,8 +81,6 @@ pub proof fn a_formula_refers_to_its_sources(
       cells[model.id_of(source)] == source_at and audit.refers_to_just(workbook, at, cells, ids)
     }
   } by {
-    prove cells[model.id_of(entry)] == at
-    prove cells[model.id_of(source)] == source_at
     prove audit.holds_entry(model, compiled.solution, workbook, cells, model.id_of(entry))
   }
 }
@@ -134,6 +129,7 @@ proof fn an_id_has_one_cell(compiled: Compiled, entry: Entry, at: Address) {
       }
     }
   } by {
+    // The same id means the same entry, and so the same cell.
     compiled.model.ids_differ(entry, other)
     an_entry_has_its_own_cell(compiled, entry, at, other, other_at)
   }

@@ -113,7 +113,6 @@ pub fn combinations(departments: [Size], grades: [Size], months: [Size]) -> List
 
   var points = List<Point>()
   for d, department in departments {
-    invariant points.all_distinct(point => point)
     invariant every point: Point {
       points.has(point)
         == (departments[..d].has(point.department)
@@ -123,7 +122,6 @@ pub fn combinations(departments: [Size], grades: [Size], months: [Size]) -> List
 
     spec earlier_departments = points
     for g, grade in grades {
-      invariant points.all_distinct(point => point)
       invariant every point: Point {
         points.has(point)
           == (earlier_departments.has(point)
@@ -134,7 +132,6 @@ pub fn combinations(departments: [Size], grades: [Size], months: [Size]) -> List
 
       spec earlier_grades = points
       for m, month in months {
-        invariant points.all_distinct(point => point)
         invariant every point: Point {
           points.has(point)
             == (earlier_grades.has(point)

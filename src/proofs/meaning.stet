@@ -13,15 +13,9 @@ pub proof fn only_sources_matter(
   claim meets_definition(model, before, entry, ids, value)
     == meets_definition(model, after, entry, ids, value)
 
-  only_terms_matter(before, after, ids)
   if model.variables[entry.variable].definition is :formula(expression) {
     only_mentions_matter(model, before, after, expression, entry.point)
   }
-}
-
-proof fn only_terms_matter(before: [Number], after: [Number], ids: [u32]) {
-  require every id in ids { before.get(id) == after.get(id) }
-  claim total_of(before, ids) == total_of(after, ids)
 }
 
 spec fn agree_on(
@@ -47,13 +41,6 @@ proof fn only_mentions_matter(
 ) {
   require agree_on(model, before, after, expression, point)
   claim value_of(model, before, expression, point) == value_of(model, after, expression, point)
-
-  if expression is :reference(reference) {
-    prove mentions(model, expression, point, Entry {
-      variable: reference.variable,
-      point: chosen_point(point, reference.pins),
-    })
-  }
 
   if expression is :negated(operand) | :rounded(_, operand, _) {
     only_mentions_matter(model, before, after, operand, point)
