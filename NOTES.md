@@ -33,6 +33,7 @@
 - `90,000` is refused, since it could be a list. `5000-25` reads as a month, so subtract with spaces.
 - What Excel can't hold is refused: a number written with over 15 significant digits, a value outside
   a float's range, and a sheet, a formula or a label beyond its limits. So is a file over 4 GiB.
+- A written number that's outside a float's range is refused even in a branch that isn't taken.
 - A value that needs over about 5,000 digits to stay exact is refused, and so is a formula that's
   nested over about 250 deep.
 - The binary warning is for a difference of more than both a millionth and one part in a billion.

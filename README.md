@@ -74,23 +74,42 @@ team twice. With `departments Co(Eng(Plat, Apps), Sales)` and `input x[departmen
 | `sum(x + rollup(x)[Eng], department)` | 16 | Eng's 3 is added to each of the three teams |
 
 ## How far to trust it
+The proofs and the check start from the model as it was read, and stop at the workbook in memory.
+src/rules.stet states the main claims, and src/meaning.stet says what they take a formula to mean.
+
 **Proved:**
-- The teams chosen for a `rollup` subtotal are exactly those at or below its department, once each,
-  and none is above another.
+- Adding, subtracting, multiplying, dividing, comparing and the three roundings give the exact
+  answers, at any size. That a canceled factor divides exactly is checked on every call.
+- Every entry of the model has the value that its definition gives from the other entries.
+- A `sum` adds up each entry along its dimensions once, and a `rollup` each team at or below its
+  department once. Neither adds up a department along with one that's below it. This stops at a
+  chosen subtotal, as above.
+- `promote(x)` moves people up exactly one grade, and its changes add up to zero over the grades, for
+  any number of grades and any values. It doesn't stop more people leaving a grade than are in it.
+- Every entry has exactly one cell, and no two share one. Within a block, entries go down and across
+  in the order that their members were declared. Every block fits on its sheet.
 - Packing rows into ranges covers each of those rows once, and no others.
-- Different places in the blocks never share a cell, and every block fits on its sheet. Finding an
-  entry's place in its block is only tested.
-- Nothing is saved until the model has compiled, which includes the check below.
+- Nothing is saved but the encoding of a workbook that has passed the check below.
 
-**Checked on every run,** before anything is shown or saved. Each formula's text is read back and
-calculated in exact fractions, and has to equal its model entry. It has to refer to exactly the cells
-that its entry depends on. Each input has to have one editable cell, and no other cell may hold a
-number.
+**Checked on every run,** before anything is shown or saved. Writing the cells isn't proved, but it's
+proved that a workbook only passes this check if:
+- Every entry's cell holds its exact value, and each formula, read back from its text and calculated
+  from the other cells, gives that value.
+- Each formula refers to the cells of the entries that it depends on, and to no others.
+- Each input's cell is an editable number. No other cell is editable, and no cell but an entry's
+  holds a number.
 
-**Only tested:** reading the model, inferring dimensions, the arithmetic, that promotions keep the
-number of people, the labels, the .xlsx encoding, and that a crash leaves the old workbook or the new
-one. test/workbooks.py compares saved files with a second implementation, before and after editing
-their inputs. The files haven't been opened in Excel or LibreOffice.
+**Only tested:**
+- Reading the model, including its members and its inputs' numbers. That a valid model compiles, and
+  that each kind of mistake is refused.
+- Inferring dimensions, and so that a result has all the entries that it should, and that a formula
+  only names entries that exist.
+- The check's own reader and calculator for cell formulas, and its list of a formula's references.
+- That fractions are in lowest terms, and writing them as decimals.
+- The labels and the .xlsx encoding. The files haven't been opened in Excel or LibreOffice.
+- That recalculating a whole saved file gives the model's values, before and after editing its
+  inputs. test/workbooks.py compares it with a second implementation.
+- That a crash leaves the old workbook or the new one.
 
 **Spreadsheets calculate in binary,** to about 15 digits, which can tip a rounding or a comparison.
 So `build` and `check` also recalculate in binary, and warn of the first cell that visibly differs.
