@@ -1,13 +1,14 @@
 import ./problem { Problem }
 import ./samples { small_with }
 
+// Last month's value is bounded, since multiplying by it again and again leaves a cell's range.
 table Atom   | text: Str {
   opening    | "opening"
   salary     | "salary"
   hires      | "hires"
   zero       | "0"
   rate       | "12.5%"
-  last_month | "previous(x, 1)"
+  last_month | "round(max(min(previous(x, 1), 1_000_000), -1_000_000), 6)"
   one_grade  | "opening[Senior]"
   one_team   | "opening[Data]"
   subtotal   | "rollup(opening)[Tech]"
@@ -57,6 +58,16 @@ test "a valid model compiles, and passes its audit" (start: Atom, steps: List<(W
   }
 
   expect outcome == "compiled"
+}
+
+test "multiplying by last month's value compiles until it leaves a cell's range" {
+  expect compile(small_with("x = salary" + " * previous(x, 1)".repeat(11))) succeeds
+
+  message = "x[Lead, 2027-03] needs a number that's too large or too small for a spreadsheet"
+  expect compile(small_with("x = salary" + " * previous(x, 1)".repeat(12))) fails Problem {
+    message: message,
+    ..,
+  }
 }
 
 // Shares and allocations need chosen subtotals, so the rule on subtotals stops short of them.
