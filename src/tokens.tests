@@ -13,6 +13,10 @@ test "a statement goes on over indented lines, past comments and blank lines" {
   expect spelled(each("", "\n", "# nothing")).is_empty()
 }
 
+test "a comment doesn't hide the line after a lone carriage return" {
+  expect refusal("cost = pay # monthly\r  + bonus\n") == "1:21: a line has to end with LF or CR LF"
+}
+
 test "a month is one token, and a subtraction isn't" {
   expect spelled("2027-01..2027-12 2027-100 2027 - 01")
     == ["2027-01 .. 2027-12 2027 - 100 2027 - 01"]
