@@ -17,6 +17,38 @@ test "a comment doesn't hide the line after a lone carriage return" {
   expect refusal("cost = pay # monthly\r  + bonus\n") == "1:21: a line has to end with LF or CR LF"
 }
 
+// These are all the places where Unicode says that a line must be broken.
+table LineEnd         | text: Str {
+  lf                  | "\n"
+  cr_lf               | "\r\n"
+  cr                  | "\r"
+  vertical_tab        | "\u{b}"
+  form_feed           | "\u{c}"
+  next_line           | "\u{85}"
+  line_separator      | "\u{2028}"
+  paragraph_separator | "\u{2029}"
+}
+
+table Line     | text: Str {
+  statement    | "a = 1"
+  commented    | "b = 2 # two"
+  continuation | "  + 3"
+  comment      | "# café\t\u{200f}"
+  blank        | ""
+}
+
+test "a model is read as the lines that an editor shows, or refused" (
+  lines: List<(Line, LineEnd)>,
+) {
+  source = lines.map(((line, end)) => line.text + end.text).join("")
+  found = spelled(source) catch _ {
+    expect lines.any(((_, end)) => end is not :lf | :cr_lf)
+    return
+  }
+
+  expect found == spelled(lines.map(((line, _)) => line.text).join("\n"))
+}
+
 test "a month is one token, and a subtraction isn't" {
   expect spelled("2027-01..2027-12 2027-100 2027 - 01")
     == ["2027-01 .. 2027-12 2027 - 100 2027 - 01"]
