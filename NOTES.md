@@ -30,6 +30,7 @@
 - Division by zero is a mistake unless it's in a branch of `if` that isn't taken. A block on Workings
   is calculated for all its entries, so the `if` has to be inside the `sum`, `rollup` or `promote`.
 - A circular definition is a mistake even in a branch that isn't taken, since an edit could take it.
+- Lines end with LF or CR LF. Any other line break, such as a lone CR, is refused even in a comment.
 - `90,000` is refused, since it could be a list. `5000-25` reads as a month, so subtract with spaces.
 - What Excel can't hold is refused: a number written with over 15 significant digits, a value outside
   a float's range, and a sheet, a formula or a label beyond its limits. So is a file over 4 GiB.

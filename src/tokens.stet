@@ -37,6 +37,8 @@ pub fn spell_name(name: Str) -> Text {
 // Returns each statement's tokens. A statement starts at the left margin, and goes on over any
 // indented lines.
 pub fn statements(source: Str) -> List<List<Token>> {
+  check_line_ends(source)
+
   var input = scan.new(source), all = List<List<Token>>(), current = List<Token>()
   _ = input.eat("\u{feff}")
   first_margin = input.offset()
@@ -53,6 +55,21 @@ pub fn statements(source: Str) -> List<List<Token>> {
     if input.is_at_end() { return all }
     current.push(read_token(edit input))
     last_end = input.offset()
+  }
+}
+
+// An editor may start a new line at any of these, but a comment only stops at LF.
+fn is_line_break(c: Char) -> Bool { Int(c) is 0x0a..=0x0d | 0x85 | 0x2028 | 0x2029 }
+
+fn check_line_ends(source: Str) {
+  var input = scan.new(source)
+  while not input.is_at_end() {
+    _ = input.eat_chars_while(c => not is_line_break(c))
+    end = input.offset()
+    input.skip_while("\r")
+    if not (input.is_at_end() or input.eat("\n")) {
+      fail problem(end, "a line has to end with LF or CR LF")
+    }
   }
 }
 
