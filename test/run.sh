@@ -37,3 +37,19 @@ expect_text err 'no such file or folder'
 
 expect_exit 0 "$PROGRAM" --help
 expect_text out usage
+
+# A mistyped year makes billions of entries, which have to be refused without making them.
+write_plan_until() {
+  echo "departments $(seq -s ', ' -f 'T%g' 1000)"
+  echo "grades $(seq -s ', ' -f 'G%g' 1000)"
+  echo "months 2027-01 .. $1"
+  echo 'input hires[department, grade, month] = 0'
+} > huge.hc
+
+write_plan_until 9027-12
+expect_exit 1 "$PROGRAM" check huge.hc
+expect_text err "huge.hc:4:7: \`hires\` goes past a sheet's last column"
+
+write_plan_until 2927-12
+expect_exit 1 "$PROGRAM" check huge.hc
+expect_text err 'huge.hc:4:7: `hires` takes the workbook over 4 GiB'
