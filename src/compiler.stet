@@ -1,6 +1,7 @@
 // Turns a model's text into a workbook that has been checked against it.
 import ./address { Address }
 import ./audit { first_mismatch, is_faithful }
+import ./dimensions { Dimensions }
 import ./evaluation { Solution, solve }
 import ./generation { generate }
 import ./inference { read_model }
@@ -31,6 +32,11 @@ pub fn compile(source: Str) -> Compiled {
   claim if succeeds {
     first_mismatch(result.model, result.layout, result.solution, result.workbook) is none
   }
+
+  // Nothing makes room for entries, or lists them, until the model is known to fit in a workbook.
+  claim before Dimensions.entry_count(_, _) { Layout.new returned _ }
+  claim before Dimensions.spread(_, _, _, _) { Layout.new returned _ }
+  claim before Dimensions.point_at(_, _, _) { Layout.new returned _ }
 
   model = read_model(source)
   layout = Layout.new(model)

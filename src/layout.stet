@@ -45,6 +45,11 @@ pub spec fn Layout.places(self, model: Model, entry: Entry, at: Address) -> Bool
 pub fn Layout.new(model: Model) -> Layout {
   claim if succeeds { result.is_for(model) }
 
+  // The file can't be over 4 GiB, and no entry takes less of it than this.
+  claim if succeeds {
+    model.id_count() * `<c r="C5" s="1"><v>0</v></c>`.size <= 1 << 32
+  }
+
   var stack = Stack.new()
   for variable in model.variables {
     extent = Triple {
