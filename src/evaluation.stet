@@ -14,6 +14,7 @@ part proofs/evaluation
 const max_bits = 16_384
 
 table Fault        | message: Str {
+  not_given        | "is missing a number"
   division_by_zero | "divides by zero; test for that with `if`"
   out_of_range     | "needs a number that's too large or too small for a spreadsheet"
   too_long         | "needs thousands of digits to stay exact; use `round` to shorten it"
@@ -75,7 +76,7 @@ fn Solution.calculate(self, model: Model, entry: Entry, id: Size) -> Number {
   }
 
   match model.variables[entry.variable].definition {
-    :given(input) => input.values[model.dimensions.index_of(input.shape, entry.point)]
+    :given(input) => input.number_at(model.dimensions, entry.point) else fail Fault.not_given
     :formula(expression) => @evaluate(model, expression, entry.point)
     :sum(_, _) | :rollup(_) => {
       var total = number.of(0)

@@ -60,6 +60,11 @@ test "a promotion moves people up one grade, and never makes or loses one" (
   expect values_in("grades Only\nx = promote({a})") == "0"
 }
 
+test "every entry of an input needs a number" {
+  expect values("input x =") == "7:7: x is missing a number"
+  expect values("input x[department, grade] = Web: 1") == "7:7: x[Data, Junior] is missing a number"
+}
+
 test "division by zero is a mistake, unless an `if` avoids it" {
   expect values("x = 1 / hires") == "7:1: x[2027-02] divides by zero; test for that with `if`"
   expect values("x = if(hires = 0, 0, 1 / hires)") == "1 0 0.5"

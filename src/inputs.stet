@@ -3,58 +3,121 @@ import ./dimensions { Dimensions }
 import ./number { Number }
 import ./problem { problem }
 import ./reader { Reader }
-import ./shapes { Member, Point, Shape }
+import ./shapes { Axis, Member, Point, Shape }
 
-// `values` are in the order of `Dimensions.index_of`.
-pub data Input { shape: Shape, values: List<Number>, is_percent: Bool }
+// It keeps the rows as they were written, since one of them may stand for billions of entries.
+pub type Input {
+  pub readonly shape: Shape,
+  pub readonly is_percent: Bool = false,
+  rows: Map<Heading, Row> = Map(),
+}
 
-// An input whose rows are still being read.
-type Draft { shape: Shape, values: List<Number?>, is_percent: Bool = false }
+// The member that a row names on each axis, or none where it leaves that open.
+type Heading { department: Size?, grade: Size?, month: Size? }
+
+type Row { position: Size, numbers: Numbers }
+type Numbers = same(Number) | along(Axis, List<Number>)
+
+spec fn Heading.covers(self, point: Point) -> Bool {
+  (@department is none or @department == point.department)
+    and (@grade is none or @grade == point.grade)
+    and (@month is none or @month == point.month)
+}
+
+// Whether the last row that covers the entry gives it this number.
+pub spec fn Input.gives(self, dimensions: Dimensions, point: Point, value: Number) -> Bool {
+  any heading, row in @rows {
+    heading.covers(point)
+      and (every other, rival in @rows {
+        if other.covers(point) { rival.position <= row.position }
+      })
+      and match row.numbers {
+        :same(number) => number == value
+        :along(axis, numbers) =>
+          numbers.get(dimensions.members_before(@shape, axis, point.on(axis))) == value
+      }
+  }
+}
+
+pub fn Input.number_at(self, dimensions: Dimensions, point: Point) -> Number? {
+  claim if result is some(value) { @gives(dimensions, point, value) }
+  claim if result is none {
+    every heading, _ in @rows { not heading.covers(point) }
+  }
+
+  headings = headings_over(point)
+  var last: read Row? = none
+  for at, heading in headings {
+    invariant if last is some(found) {
+      any done in headings[..at] { @rows.get(done) == found }
+    }
+
+    invariant every done in headings[..at] {
+      if @rows.get(done) is some(row) { last is some(found) and row.position <= found.position }
+    }
+
+    row = @rows.get(heading) else continue
+    if not (last is some(found) and found.position > row.position) { last = row }
+  }
+
+  match (try last).numbers {
+    :same(value) => value
+    :along(axis, numbers) => numbers[dimensions.rank(@shape, axis, point)]
+  }
+}
+
+fn headings_over(point: Point) -> List<Heading> {
+  claim every heading: Heading { result.has(heading) == heading.covers(point) }
+
+  var headings = List<Heading>()
+  for department in open_or(point.department) {
+    for grade in open_or(point.grade) {
+      for month in open_or(point.month) { headings.push(Heading { department, grade, month }) }
+    }
+  }
+
+  headings
+}
+
+fn open_or(position: Size) -> [Size?; 2] { [none, position] }
+
+fn heading_of(members: [Member]) -> Heading {
+  Heading {
+    department: members.first_where(member => member.axis is :department)?.position,
+    grade: members.first_where(member => member.axis is :grade)?.position,
+    month: members.first_where(member => member.axis is :month)?.position,
+  }
+}
 
 // Reads the rest of a statement such as `input hires[grade, month] = 0; Junior: 2, 0, 1`, from just
 // after the name. A later row overrides the earlier ones where they overlap.
 pub fn read_input(edit input: Reader, dimensions: Dimensions) -> Input {
-  offset = input.offset()
   shape = read_shape(edit input, dimensions)
   input.demand("=")
 
-  var draft = Draft { shape, values: List.filled(dimensions.entry_count(shape), none) }
-  var seen = Set<List<Member>>()
+  var given = Input { shape }
   while not input.is_at_end() {
     row_offset = input.offset()
 
     // Only the first row can do without a heading, or the `- 3` of `Apps: 5 - 3` would be a row.
-    is_default = seen.is_empty() and input.peek().kind is :numeral(_) | :symbol
+    is_default = given.rows.is_empty() and input.peek().kind is :numeral(_) | :symbol
     members: List<Member> = if is_default {
       []
     } else {
       read_row_heading(edit input, dimensions, shape)
     }
 
-    if seen.has(members) {
+    heading = heading_of(members)
+    if given.rows.has(heading) {
       fail problem(row_offset, "an earlier row gives these same entries")
     }
 
-    seen.add(members)
-    draft.read_row(edit input, dimensions, members)
+    numbers = given.read_numbers(edit input, dimensions, members)
+    given.rows[heading] = Row { position: given.rows.size, numbers }
     _ = input.eat(";")
   }
 
-  var values = List<Number>()
-  for index, value in draft.values {
-    if value is some(given) {
-      values.push(given)
-      continue
-    }
-
-    entry = dimensions.describe(shape, dimensions.point_at(shape, index))
-    fail problem(
-      offset,
-      "this input is missing a number{if entry == "" { "" } else { " for {entry}" }}",
-    )
-  }
-
-  Input { shape, values, is_percent: draft.is_percent }
+  given
 }
 
 fn read_shape(edit input: Reader, dimensions: Dimensions) -> Shape {
@@ -65,7 +128,7 @@ fn read_shape(edit input: Reader, dimensions: Dimensions) -> Shape {
   shape
 }
 
-// Returns the members before a row's colon, in the order of the axes.
+// Returns the members before a row's colon.
 fn read_row_heading(edit input: Reader, dimensions: Dimensions, shape: Shape) -> List<Member> {
   offset = input.offset()
   members = dimensions.read_members(edit input)
@@ -81,35 +144,33 @@ fn read_row_heading(edit input: Reader, dimensions: Dimensions, shape: Shape) ->
   }
 
   input.demand(":")
-  members.sorted_by(member => Int(member.axis))
+  members
 }
 
 // Reads one number for all that the heading leaves open, or one for each member of the open axis.
-fn Draft.read_row(edit self, edit input: Reader, dimensions: Dimensions, heading: [Member]) {
+fn Input.read_numbers(
+  edit self,
+  edit input: Reader,
+  dimensions: Dimensions,
+  heading: [Member],
+) -> Numbers {
   offset = input.offset()
   var numbers: List<Number> = [@read_number(edit input)]
   while input.eat(",") { numbers.push(@read_number(edit input)) }
+  if numbers.size == 1 { return :same(numbers[0]) }
 
   open = @shape.axes().filter(axis => not heading.any(member => member.axis == axis))
-  points = dimensions.spread(@shape, Point {}.pinned(heading), open)
-  if numbers.size > 1 {
-    [axis] =
-      open else fail problem(offset, "a list needs a row that leaves just one dimension open")
-    if numbers.size != points.size {
-      member = if axis is :department { "team" } else { axis.name }
-      fail problem(
-        offset,
-        "expected one number for each {member}: {points.size}, not {numbers.size}",
-      )
-    }
+  [axis] = open else fail problem(offset, "a list needs a row that leaves just one dimension open")
+  count = dimensions.extent(@shape, axis)
+  if numbers.size != count {
+    member = if axis is :department { "team" } else { axis.name }
+    fail problem(offset, "expected one number for each {member}: {count}, not {numbers.size}")
   }
 
-  for at, point in points {
-    @values[dimensions.index_of(@shape, point)] = numbers[if numbers.size == 1 { 0 } else { at }]
-  }
+  :along(axis, numbers)
 }
 
-fn Draft.read_number(edit self, edit input: Reader) -> Number {
+fn Input.read_number(edit self, edit input: Reader) -> Number {
   is_negative = input.eat("-")
   :numeral(value) = copy input.peek().kind else fail input.expected("a number")
   if input.next().text.ends_with("%") { @is_percent = true }

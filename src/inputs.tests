@@ -2,14 +2,16 @@ import ./tokens
 
 const declarations = "departments All(A, B)\ngrades Junior, Senior\nmonths 2027-01 .. 2027-03"
 
-// Returns the input's numbers, or else the mistake in it.
+// Returns the input's numbers, with ? for any that's missing, or else the mistake in it.
 fn outcome(source: Str) -> Text {
   {
     var dimensions = Dimensions.new()
     for statement in tokens.statements(declarations) { _ = dimensions.declare(statement) }
     statements = tokens.statements(source)
     var input = Reader.new(statements[0])
-    read_input(edit input, dimensions).values.map(value => value.exact_text()).join(" ")
+    given = read_input(edit input, dimensions)
+    points = dimensions.spread(given.shape, Point {}, given.shape.axes())
+    points.map(point => given.number_at(dimensions, point)?.exact_text() else "?").join(" ")
   } catch e {
     e.located(source)
   }
@@ -28,10 +30,35 @@ test "a later row overrides an earlier one" {
     == "4 5 6 0 0 0 1 1 1 1 9 1"
 }
 
+// 0 leaves a dimension open, and the others choose one of its members.
+type OfTwo = Int where 0 <= it <= 2
+type OfThree = Int where 0 <= it <= 3
+
+test "rows in any order give what writing each over the others would" (
+  headings: List<(OfTwo, OfTwo, OfThree)>,
+) {
+  var source = "[department, grade, month] =", expected: List<Text> = List.filled(12, "?")
+  for row, (team, grade, month) in Set.of(headings).keys() {
+    names = [
+      ["", "A", "B"][team],
+      ["", "Junior", "Senior"][grade],
+      ["", "2027-01", "2027-02", "2027-03"][month],
+    ]
+    if names.all(name => name == "") { continue }
+    source.add(" {names.filter(name => name != "").reversed().join(", ")}: {row};")
+    for at in 0..12 {
+      if [0, at / 6 + 1].has(team)
+          and [0, at / 3 % 2 + 1].has(grade)
+          and [0, at % 3 + 1].has(month) {
+        expected[at] = "{row}"
+      }
+    }
+  }
+
+  expect outcome(source) == expected.join(" ")
+}
+
 test "mistakes in inputs" {
-  expect outcome("=") == "1:1: this input is missing a number"
-  expect outcome("[department, grade] = A: 1")
-    == "1:1: this input is missing a number for [B, Junior]"
   expect outcome("[month] = 1, 2") == "1:11: expected one number for each month: 3, not 2"
   expect outcome("[grade] = Junior: 1; Junior: 2")
     == "1:22: an earlier row gives these same entries"

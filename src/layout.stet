@@ -6,6 +6,9 @@ import ./model { Entry, Model, Variable }
 import ./problem { problem }
 import ./shapes { Axis, Shape }
 
+// An .xlsx file holds 4 GiB, and an entry takes at least 28 bytes of it.
+const max_entries = (1 << 32) / 28
+
 // There's a block for each variable, in the model's order.
 pub type Layout { stack: Stack }
 
@@ -50,8 +53,10 @@ pub fn Layout.new(model: Model) -> Layout {
     model.id_count() * `<c r="C5" s="1"><v>0</v></c>`.size <= 1 << 32
   }
 
-  var stack = Stack.new()
+  var stack = Stack.new(), entries = 0
   for variable in model.variables {
+    invariant entries == model.first_id(stack.blocks.size) and entries <= max_entries
+
     extent = Triple {
       department: model.dimensions.extent(variable.shape, :department),
       grade: model.dimensions.extent(variable.shape, :grade),
@@ -60,6 +65,14 @@ pub fn Layout.new(model: Model) -> Layout {
 
     stack.push(variable.role, extent, variable.shape.has_month) catch overflow {
       fail problem(variable.offset, "`{variable.name}` goes past a sheet's last {overflow.edge}")
+    }
+
+    entries += extent.department * extent.grade * extent.month
+    if entries > max_entries {
+      fail problem(
+        variable.offset,
+        "`{variable.name}` takes the workbook over 4 GiB, which is too large for its format",
+      )
     }
   }
 

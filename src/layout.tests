@@ -31,3 +31,23 @@ test "a block has to fit on its sheet" {
     """
   expect refusal(source) == "5:1: `x` goes past a sheet's last row"
 }
+
+fn one_input(teams: Size, grades: Size, last_month: Str) -> Text {
+  """
+    departments {List.filled_by(teams, i => "d{i}").join(", ")}
+    grades {List.filled_by(grades, i => "g{i}").join(", ")}
+    months 2000-01 .. {last_month}
+    input x[department, grade, month] = 0
+    """
+}
+
+test "a block may end on a sheet's last row" {
+  expect refusal(one_input(1022, 1026, "2000-01")) == "accepted"
+}
+
+test "all the blocks together have to fit in a file" {
+  too_large = "takes the workbook over 4 GiB, which is too large for its format"
+  expect refusal(one_input(1000, 1000, "2012-09")) == "accepted"
+  expect refusal(one_input(1000, 1000, "2012-10")) == "4:7: `x` {too_large}"
+  expect refusal(one_input(1000, 1000, "2006-05") + "\ny = x") == "5:1: `y` {too_large}"
+}

@@ -189,10 +189,7 @@ pub spec fn meets_definition(
 ) -> Bool {
   variable = model.variables.get(entry.variable) else return false
   match variable.definition {
-    :given(input) => {
-      index = model.dimensions.entries_before(input.shape, entry.point)
-      0 <= index < input.values.size and value == input.values[index]
-    }
+    :given(input) => input.gives(model.dimensions, entry.point, value)
     :formula(expression) =>
       value_of(model, values, expression, entry.point) is some(exact) and value.is_worth(exact)
     :sum(_, _) | :rollup(_) => total_of(values, ids) is some(exact) and value.is_worth(exact)

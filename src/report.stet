@@ -26,7 +26,7 @@ fn range_of(block: Block) -> Text {
 
 pub fn summary(compiled: Compiled) -> Text {
   inputs = compiled.model.variables.sum(variable => {
-    if variable.definition is :given(input) { input.values.size } else { 0 }
+    if variable.role is :input { compiled.model.dimensions.entry_count(variable.shape) } else { 0 }
   })
 
   formulas = compiled.solution.values.size - inputs
