@@ -69,7 +69,7 @@ fn Dimensions.set_org(edit self, take org: Org) {
   for position, department in org.departments {
     invariant teams.size == org.teams_before(position)
 
-    if department.is_team {
+    if department.is_team() {
       ranks[position] = teams.size
       teams.push(position)
     }
@@ -187,7 +187,7 @@ pub fn Dimensions.name(self, axis: Axis, position: Size) -> Str {
 
 // Whether the member is a department with children.
 pub fn Dimensions.is_group(self, member: Member) -> Bool {
-  member.axis is :department and not @org.departments[member.position].is_team
+  member.axis is :department and not @org.departments[member.position].is_team()
 }
 
 // As in "[Apps, Senior, 2027-03]", or "" for a single number.

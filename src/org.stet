@@ -1,14 +1,20 @@
 // The tree of departments. A department is known by its position, and comes after its parent.
 
+pub data Department { name: Text, parent: Size?, last_child: Size? = none }
+
 // A team is a department with no children. Only teams have numbers of their own.
-pub data Department { name: Text, parent: Size?, is_team: Bool }
+pub fn Department.is_team(self) -> Bool { @last_child is none }
 
 pub type Org { pub readonly departments: List<Department> }
   claim every at, department in @departments {
-    if department.parent is some(parent) { parent < at and not @departments[parent].is_team }
+    if department.parent is some(parent) {
+      parent < at and @departments[parent].last_child is some(last) and at <= last
+    }
   }
   claim every at, department in @departments {
-    department.is_team or @departments.any(child => child.parent == at)
+    if department.last_child is some(last) {
+      last < @departments.size and @departments[last].parent == at
+    }
   }
 
 // Whether `member` is `head`, or is anywhere below it.
@@ -28,7 +34,7 @@ spec fn has_children(departments: [Department], head: Int) -> Bool {
 }
 
 pub spec fn Org.has_team(self, position: Int) -> Bool {
-  0 <= position < @departments.size and @departments[position].is_team
+  0 <= position < @departments.size and @departments[position].is_team()
 }
 
 pub spec fn Org.has_team_within(self, member: Int, head: Int) -> Bool {
@@ -45,8 +51,8 @@ pub fn Org.new() -> Org { Org { departments: [] } }
 pub fn Org.add(edit self, name: Str, parent: Size?) -> Size {
   require if parent is some(at) { at < @departments.size }
 
-  if parent is some(at) { @departments[at].is_team = false }
-  @departments.push(Department { name, parent, is_team: true })
+  if parent is some(at) { @departments[at].last_child = @departments.size }
+  @departments.push(Department { name, parent })
   @departments.size - 1
 }
 
@@ -57,6 +63,8 @@ pub fn Org.depth(self, member: Size) -> Size {
 
 // Returns the departments that the subtotal of `head` adds up.
 pub fn Org.teams_within(self, head: Size) -> List<Size> {
+  require head < @departments.size
+
   // They're exactly the childless departments at or below `head`, once each.
   claim every member in result {
     is_within(@departments, member, head) and not has_children(@departments, member)
@@ -75,15 +83,39 @@ pub fn Org.teams_within(self, head: Size) -> List<Size> {
     every lower in result { lower == upper or not is_within(@departments, lower, upper) }
   }
 
-  var is_inside = List<Bool>(), teams = List<Size>()
-  for at, department in @departments {
-    invariant is_inside.size == at
-    invariant every done in 0..at { is_inside[done] == is_within(@departments, done, head) }
-    invariant every team in teams { team < at and is_inside[team] and @departments[team].is_team }
+  // The search starts at `head`, and only goes as far as the children of what it has found.
+  var is_inside = List<Bool>(), teams = List<Size>(), at = head, end = head + 1
+  while at < end {
+    invariant head <= at and head < end <= @departments.size and is_inside.size == at - head
+    invariant every done in head..at {
+      is_inside[done - head] == is_within(@departments, done, head)
+    }
 
-    inside = at == head or (department.parent is some(parent) and is_inside[parent])
+    invariant every team in teams {
+      head <= team < at and is_inside[team - head] and @departments[team].is_team()
+    }
+
+    invariant every done in head..at {
+      if is_inside[done - head] and @departments[done].is_team() { teams.has(done) }
+    }
+
+    invariant @has_children_before(head, at, end)
+
+    department = @departments[at]
+    inside = at == head
+      or (department.parent is some(parent) and parent >= head and is_inside[parent - head])
     is_inside.push(inside)
-    if inside and department.is_team { teams.push(at) }
+    if inside {
+      if department.last_child is some(last) { end = max(end, last + 1) } else { teams.push(at) }
+    }
+
+    at += 1
+  }
+
+  prove every member in 0..@departments.size {
+    if is_within(@departments, member, head) { member < at }
+  } by {
+    @nothing_is_beyond(head, at, member)
   }
 
   prove every upper in teams {
@@ -93,6 +125,25 @@ pub fn Org.teams_within(self, head: Size) -> List<Size> {
   }
 
   teams
+}
+
+// Whether each department within `head` that's before `searched` has all its children before `end`.
+spec fn Org.has_children_before(self, head: Int, searched: Int, end: Int) -> Bool {
+  every at, department in @departments {
+    if at < searched and is_within(@departments, at, head) and department.last_child is some(last) {
+      last < end
+    }
+  }
+}
+
+proof fn Org.nothing_is_beyond(self, head: Int, end: Int, member: Int) {
+  require head < end, @has_children_before(head, end, end)
+  decreases member
+  claim if is_within(@departments, member, head) { member < end }
+
+  if 0 <= member < @departments.size and @departments[member].parent is some(parent) {
+    @nothing_is_beyond(head, end, parent)
+  }
 }
 
 pub proof fn nothing_is_below_a_team(departments: [Department], member: Int, head: Int) {
