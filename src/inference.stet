@@ -8,21 +8,48 @@ pub fn read_model(source: Str) -> Model {
   claim if succeeds { result.only_adds_up_teams() }
 
   var model = parser.parse(source)
+  infer_shapes(edit model)
+  for variable in model.variables { check_variable(model, variable) }
+  model
+}
 
-  // Formulas can refer to each other through `previous`, so all start as single numbers and grow
-  // until nothing changes. A shape never loses an axis, so that ends.
-  var has_changed = true
-  while has_changed {
-    has_changed = false
-    for position in 0..model.variables.size {
-      shape = shape_of_variable(model, model.variables[position])
-      if shape != model.variables[position].shape { has_changed = true }
-      model.variables[position].shape = shape
+// Formulas can refer to each other through `previous`, so all start as single numbers and grow
+// until nothing changes. A shape never loses an axis, so that ends.
+fn infer_shapes(edit model: Model) {
+  readers = readers_of(model)
+  var stale = Deque<Size>(), is_stale = List.filled(model.variables.size, true)
+  for position in 0..model.variables.size { stale.push_back(position) }
+
+  while stale.pop_front() is some(position) {
+    is_stale[position] = false
+    shape = shape_of_variable(model, model.variables[position])
+    if shape == model.variables[position].shape { continue }
+
+    model.variables[position].shape = shape
+    for reader in readers[position] {
+      if not is_stale[reader] { stale.push_back(reader) }
+      is_stale[reader] = true
+    }
+  }
+}
+
+// For each variable, the ones whose definitions name it.
+fn readers_of(model: Model) -> List<List<Size>> {
+  var readers = List.filled(model.variables.size, List<Size>())
+  for reader, variable in model.variables {
+    match variable.definition {
+      :given(_) => {}
+      :rollup(source) | :sum(source, _) => readers[source].push(reader)
+      :formula(expression) => add_reader(edit readers, reader, expression)
     }
   }
 
-  for variable in model.variables { check_variable(model, variable) }
-  model
+  readers
+}
+
+fn add_reader(edit readers: List<List<Size>>, reader: Size, expression: Expression) {
+  if expression is :reference(reference) { readers[reference.variable].push(reader) }
+  for operand in expression.operands() { add_reader(edit readers, reader, operand) }
 }
 
 fn shape_of_variable(model: Model, variable: Variable) -> Shape {

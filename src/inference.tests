@@ -19,6 +19,18 @@ test "dimensions travel around a loop of formulas" {
   expect inferred("x = previous(y, 0)\ny = z\nz = x + opening") == "[department, grade, month]"
 }
 
+test "dimensions reach a formula from later ones, through each kind of definition" {
+  formulas = [
+    "x = 2 * a",
+    "a = rollup(b)",
+    "b = sum(c, grade)",
+    "c = max(0, -d)",
+    "d = opening * hires",
+  ]
+  expect inferred(formulas.join("\n")) == "[department with subtotals, month]"
+  expect inferred(formulas.reversed().join("\n")) == "[department with subtotals, month]"
+}
+
 test "totals and selections take dimensions away" {
   expect inferred("x = sum(opening * hires, department, month)") == "[grade]"
   expect inferred("x = opening[Lead]") == "[department]"
