@@ -19,3 +19,8 @@ test "a rounding or a comparison that binary tips over is reported where it star
 test "rounding off the noise first is a cure" {
   expect drift_of("x = rounddown(round(100 * rate, 9))") is none
 }
+
+test "rounding a price to its own cents doesn't hide a later cell that goes wrong" {
+  expect drift_of("price = rounddown(19.99, 2)\nx = rounddown(100 * rate) + 0 * price")
+    == ("x", 28.0)
+}
