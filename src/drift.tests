@@ -24,3 +24,28 @@ test "rounding a price to its own cents doesn't hide a later cell that goes wron
   expect drift_of("price = rounddown(19.99, 2)\nx = rounddown(100 * rate) + 0 * price")
     == ("x", 28.0)
 }
+
+type Places = Int where 0 <= it <= 15
+
+test "rounding adds no noise of its own to a number that was typed" (
+  whole: u16,
+  part: u16,
+  zeros: u8,
+  places: Places,
+) {
+  typed = each("{whole}.{part}", "-{whole}.{part}", "{whole}{"0".repeat(Int(zeros) + 48)}")
+  expect drift_of("x = {each("round", "roundup", "rounddown")}({typed}, {places})") is none
+}
+
+test "the warning's advice is a cure at any number of places" (
+  people: i16,
+  percent: u8,
+  places: Places,
+) {
+  rounding = each("round", "roundup", "rounddown")
+  expect drift_of("x = {rounding}(round({people} * {percent}.5%, 9), {places})") is none
+}
+
+test "noise in what's rounded is reported at any number of places that shows it" {
+  expect drift_of("x = rounddown({each("", "-")}100 * rate, {each(0..=5)})") is not none
+}
