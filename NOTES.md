@@ -38,6 +38,7 @@
 - A value that needs over about 5,000 digits to stay exact is refused, and so is a formula that's
   nested over about 250 deep.
 - The binary warning is for a difference of more than both a millionth and one part in a billion.
+  It assumes that a spreadsheet rounds a float's shortest decimal, and corrects no noise.
 - Results are shown whole if all of a block's values are, to four places if all are below 1, and
   otherwise to two. The cells keep their full values.
 - `build` won't overwrite its own model, and the same model always gives the same bytes.

@@ -30,17 +30,12 @@ Binary is Quantity {
     if @value < other.value { -1 } else if @value > other.value { 1 } else { 0 }
   }
 
+  // This rounds the shortest decimal that identifies the float, so 19.99 is taken as written and
+  // 28.999999999999996 keeps its noise. Scaling by a power of ten in binary would add more.
   fn to_places(self, places: Size, mode: Round) -> Binary {
-    scale = F64(10).powi(places)
-    units = @value.abs() * scale
-    whole = match mode {
-      :up => units.ceil()
-      :down => units.floor()
-      :half_up => units.round()
-      else => panic("no spreadsheet function rounds this way")
-    }
-
-    Binary { value: (if @value < 0.0 { -whole } else { whole }) / scale }
+    if not @value.is_finite() { return self }
+    size = number.parse(@value.abs().without_exponent()) else panic("a finite float has a decimal")
+    Binary { value: Binary.from_exact(size.rounded(places, mode)).value.copysign(@value) }
   }
 }
 
