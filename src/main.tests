@@ -75,6 +75,14 @@ test "trace explains a cell or an entry" with scenarios {
   })
 }
 
+test "a block on Workings can be asked for by the name that's printed for it" with scenarios {
+  with_tool(() => {
+    expect run_command("trace m.hc (rollup(people))[All,2027-02]")
+      == run_command("trace m.hc Workings!D5")
+    expect run_command("show m.hc (rollup(people))") == run_command("show m.hc rollup(people)")
+  })
+}
+
 test "trace needs exactly one entry" with scenarios {
   with_tool(() => {
     expect run_command("trace m.hc growth").stdout.contains("cell:  Inputs!C10 2.5%\nread by:\n")
