@@ -1,0 +1,27 @@
+import ./compiler { compile }
+
+// Steps whose names nest, start with a number or a sign, or differ only by parentheses or spaces.
+const sample = """
+  departments All(Web, "R & D (new!", "2nd")
+  grades Junior, Senior
+  months 2027-01 .. 2027-02
+  input x[department, grade, month] = 1
+  a = promote(x + 1) + (x + 1)[Senior] + promote(x+1) + promote(2) + promote(-2.5%)
+  b = rollup(sum(x * (1 + x), grade))[All] + promote(x["R & D (new!", 2027-02])
+  """
+
+test "every entry is found by the name and by the cell that are printed for it" {
+  compiled = compile(sample)
+  for id, at in compiled.layout.cells(compiled.model) {
+    entry = compiled.solution.dependencies.entry(compiled.model, id)
+    expect find_entry(compiled, at.full_name()) == id
+    expect find_entry(compiled, compiled.model.describe(entry)) == id
+  }
+}
+
+test "every block is found by the name that's printed for it" {
+  compiled = compile(sample)
+  for position, variable in compiled.model.variables {
+    expect compiled.model.find(variable.title()) == position
+  }
+}
