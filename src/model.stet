@@ -146,8 +146,10 @@ pub spec fn Model.is_by_team(self, variable: Int) -> Bool {
   @variables.get(variable) is some(found) and found.shape.level is :teams
 }
 
+// A step's name may leave out the parentheses of its title.
 pub fn Model.find(self, name: Str) -> Size? {
-  @variables.find_where(variable => variable.name == name)
+  @variables.find_where(variable => variable.title() == name)
+    else @variables.find_where(variable => variable.name == name)
 }
 
 // As in "cost[Apps, Senior, 2027-03]".

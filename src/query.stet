@@ -18,7 +18,7 @@ pub fn find_entry(compiled: Compiled, query: Str) -> Size {
   statements = tokens.statements(query)
   [statement] = statements else fail problem(0, "expected one cell or entry")
   var input = Reader.new(statement), members = List<Member>()
-  name = input.next().text
+  name = read_title(edit input)
   variable = model.find(name) else fail problem(0, "`{name}` isn't defined")
   if input.eat("[") {
     members = model.dimensions.read_members(edit input)
@@ -36,4 +36,22 @@ pub fn find_entry(compiled: Compiled, query: Str) -> Size {
   }
 
   compiled.solution.dependencies.id(model, Entry { variable, point: Point {}.pinned(members) })
+}
+
+// Reads a word, or a step's formula in its parentheses.
+fn read_title(edit input: Reader) -> Text {
+  start = input.position
+  if not input.eat("(") { return input.next().text }
+
+  var depth = 1
+  while depth > 0 {
+    if input.is_at_end() { fail input.expected("`)`") }
+    match input.next().spelling() {
+      "(" => depth += 1
+      ")" => depth -= 1
+      else => {}
+    }
+  }
+
+  input.text_since(start)
 }
