@@ -1,4 +1,5 @@
 import ./compiler { compile }
+import ./problem { Problem }
 
 // Steps whose names nest, start with a number or a sign, or differ only by parentheses or spaces.
 const sample = """
@@ -24,4 +25,8 @@ test "every block is found by the name that's printed for it" {
   for position, variable in compiled.model.variables {
     expect compiled.model.find(variable.title()) == position
   }
+}
+
+test "a deeply nested question is refused" {
+  expect find_entry(compile("x = 1"), "(".repeat(130_000) + "!") fails Problem { .. }
 }
