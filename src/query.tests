@@ -30,3 +30,18 @@ test "every block is found by the name that's printed for it" {
 test "a deeply nested question is refused" {
   expect find_entry(compile("x = 1"), "(".repeat(130_000) + "!") fails Problem { .. }
 }
+
+test "a formula of any kind or depth isn't taken for a cell" {
+  (before, after) = each(("(", ")"), ("-", ""), ("SUM(", ")"), ("1+(", ")"), ("", ":C5"))
+  depth = each(1, 130_000)
+  query = "{before.repeat(depth)}Results!C5{after.repeat(depth)}"
+  expect find_entry(compile("x = 1"), query) fails Problem { .. }
+}
+
+test "a damaged question is answered or refused" (position: u8, replacement: Text) {
+  compiled = compile(sample)
+  query = each("Results!C5", "(x + 1)[Web, Senior, 2027-02]")
+  at = Int(position) % query.size
+  id = find_entry(compiled, query[..at] + replacement + query[at + 1..]) catch _ { return }
+  expect id < compiled.solution.values.size
+}
