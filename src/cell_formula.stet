@@ -49,6 +49,14 @@ pub fn parse(text: Str, sheet: Role) -> Formula? {
   if input.is_at_end() { formula } else { none }
 }
 
+// Reads one cell with its sheet, as in Results!C5.
+pub fn parse_cell(text: Str) -> Address? {
+  var input = scan.new(text)
+  sheet = try read_sheet(edit input)
+  at = try read_address(edit input, sheet)
+  if input.is_at_end() { at } else { none }
+}
+
 fn read_infixes(edit input: scan.Scanner, sheet: Role, binding: Int) -> Formula? {
   var left = try read_term(edit input, sheet)
   loop {
@@ -73,16 +81,17 @@ fn read_term(edit input: scan.Scanner, sheet: Role) -> Formula? {
     if eat_before(edit input, function.word, '(') { return read_call(edit input, sheet, function) }
   }
 
-  var target = sheet
-  for other in Role.all {
-    if eat_before(edit input, other.sheet, '!') {
-      target = other
-      break
-    }
-  }
-
+  target = read_sheet(edit input) else sheet
   first = try read_address(edit input, target)
   if input.eat(":") { :range(first, try read_address(edit input, target)) } else { :cell(first) }
+}
+
+fn read_sheet(edit input: scan.Scanner) -> Role? {
+  for sheet in Role.all {
+    if eat_before(edit input, sheet.sheet, '!') { return sheet }
+  }
+
+  none
 }
 
 // Consumes the word and the mark, if they both come next.

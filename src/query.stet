@@ -9,7 +9,7 @@ import ./tokens
 
 // `query` is like `Results!E65` or `cost[Apps, Senior, 2027-03]`. Returns the entry's id.
 pub fn find_entry(compiled: Compiled, query: Str) -> Size {
-  if query.contains("!") and cell_formula.parse(query, :result) is some(:cell(at)) {
+  if cell_formula.parse_cell(query) is some(at) {
     return compiled.layout.cells(compiled.model).find(at)
       else fail problem(0, "{at.full_name()} holds no number")
   }
