@@ -1,5 +1,6 @@
 import ./evaluation { solve }
 import ./inference { read_model }
+import ./problem { Problem }
 import ./samples { small_with }
 
 fn generated(source: Str) -> Workbook {
@@ -51,4 +52,12 @@ test "a label has to fit in a cell" {
   }
 
   expect false
+}
+
+test "a character that Excel stores as two counts as two" {
+  expect generated("grades \"a{"😀".repeat(16_383)}\"\ninput x[grade] = 1") succeeds
+  expect generated("grades \"{"😀".repeat(16_384)}\"\ninput x[grade] = 1") fails Problem {
+    message: "a label for this is too long for a cell",
+    ..,
+  }
 }
