@@ -39,7 +39,7 @@ pub fn generate(source: Str, model: Model, layout: Layout, solution: Solution) -
 type LabelTooLong {}
 
 fn Generator.put_label(edit self, at: Address, text: Str, style: Style) {
-  if text.char_count() > max_label_characters { fail LabelTooLong {} }
+  if text.utf16_size() > max_label_characters { fail LabelTooLong {} }
   @workbook.put(at, Cell { content: :label(text), style })
 }
 
