@@ -31,6 +31,15 @@ test "a column is wide enough for its numbers, but not for a title" {
     == [10, 10, 17]
 }
 
+fn width_for(value: Number, format: Format) -> Int {
+  column_widths([[Cell { content: :input(value), style: Style { format } }]])[0]
+}
+
+test "a column is wide enough for a long percentage" {
+  expect width_for(number.parse("1.33333333") else panic("it's a decimal"), :percent)
+    > "133.333333%".size
+}
+
 test "an empty sheet is left out" {
   var workbook = Workbook.new()
   workbook.put(Address { sheet: :result, row: 0, column: 0 }, Cell { content: :label("a") })
