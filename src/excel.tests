@@ -40,6 +40,15 @@ test "a column is wide enough for a long percentage" {
     > "133.333333%".size
 }
 
+test "a number fits its column in each format that has set places" (units: Int) {
+  value = number.of(units).divided_by(number.of(100_000_000)) else panic("that isn't zero")
+  below_one = value.minus(value.rounded(0, :down))
+  expect width_for(value, :whole) > value.to_fixed(0).with_commas().size
+  expect width_for(value, :decimal) > value.to_fixed(2).with_commas().size
+  expect width_for(below_one, :fraction) > below_one.to_fixed(4).size
+  expect width_for(value, :percent) > "{value.times(number.of(100)).exact_text()}%".size
+}
+
 test "an empty sheet is left out" {
   var workbook = Workbook.new()
   workbook.put(Address { sheet: :result, row: 0, column: 0 }, Cell { content: :label("a") })
