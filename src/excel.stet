@@ -125,6 +125,8 @@ fn column_widths(rows: [List<Cell>]) -> List<Int> {
     for column, cell in cells {
       needed = match cell.content {
         :label(text) if cell.style.look is not :title => text.char_count() + 2 * cell.style.indent
+        :input(value) if cell.style.format is :percent =>
+          "{value.times(number.of(100)).to_fixed(6)}%".size
         :input(value) | :formula(_, value) => nearest(value).to_fixed(2).with_commas().size
         else => 0
       }
