@@ -66,9 +66,10 @@ spec fn ends_by(block: Block, row: Int) -> Bool {
   block.title_row + label_rows + grades * block.extent.department <= row
 }
 
+// Excel's last cell is XFD1048576. The limits are written out, so that a slip in ours is caught.
 spec fn fits_on_sheet(block: Block) -> Bool {
   width = if block.has_months { block.extent.month } else { block.extent.grade }
-  ends_by(block, max_rows) and label_columns + width <= max_columns
+  ends_by(block, 1_048_576) and label_columns + width <= 16_384
 }
 
 pub table Overflow | edge: Str {

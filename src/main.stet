@@ -23,6 +23,11 @@ claim before io.save(_, bytes, _) {
   }
 }
 
+// The workbook is never saved over the file that the model was read from.
+claim before io.save(out, _, _) {
+  every io.read_text(model) returned _ { io.is_same_file(model, out) returned false }
+}
+
 // Compiles a headcount model into spreadsheet cells.
 data Options { command: Command }
 

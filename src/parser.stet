@@ -7,7 +7,7 @@ import ./model {
 }
 import ./number
 import ./problem { problem }
-import ./promotion { keeps_everyone, promotion }
+import ./promotion { keeps_everyone, moves_up, promotion }
 import ./reader { Reader }
 import ./tokens { Token }
 
@@ -175,6 +175,9 @@ fn Parser.read_total(edit self, edit input: Reader, function: Token) -> Definiti
 
 fn Parser.read_arguments(edit self, edit input: Reader, function: Token) -> Expression {
   claim if succeeds and function.text == "promote" { keeps_everyone(result) }
+  claim if succeeds and function.text == "promote" {
+    any moving: Reference { moves_up(result, :reference(moving)) }
+  }
 
   if function.text == "if" { return @read_choice(edit input) }
   if function.text == "promote" {

@@ -28,7 +28,7 @@ pub spec fn keeps_everyone(change: Expression) -> Bool {
 }
 
 // Whether each grade changes by those who come up into it, less those who go up out of it.
-spec fn moves_up(change: Expression, moving: Expression) -> Bool {
+pub spec fn moves_up(change: Expression, moving: Expression) -> Bool {
   every ladder: Ladder {
     every grade in 0..ladder.model.dimensions.count(:grade) {
       ladder.at(change, grade) == ladder.net_arrivals(moving, grade)
