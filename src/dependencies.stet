@@ -157,7 +157,6 @@ fn teams_by_department(model: Model) -> List<List<Size>> {
     spec before = teams
     var above: Size? = if department.is_team() { team } else { none }
     while above is some(head) {
-      invariant teams.size == before.size
       invariant if above is some(next) {
         department.is_team() and every upper in 0..=next {
           is_within(departments, team, upper) == is_within(departments, next, upper)

@@ -95,10 +95,6 @@ pub fn Org.teams_within(self, head: Size) -> List<Size> {
       head <= team < at and is_inside[team - head] and @departments[team].is_team()
     }
 
-    invariant every done in head..at {
-      if is_inside[done - head] and @departments[done].is_team() { teams.has(done) }
-    }
-
     invariant @has_children_before(head, at, end)
 
     department = @departments[at]

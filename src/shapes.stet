@@ -112,14 +112,7 @@ pub fn combinations(departments: [Size], grades: [Size], months: [Size]) -> List
   claim result.all_distinct(point => point)
 
   var points = List<Point>()
-  for d, department in departments {
-    invariant every point: Point {
-      points.has(point)
-        == (departments[..d].has(point.department)
-          and grades.has(point.grade)
-          and months.has(point.month))
-    }
-
+  for department in departments {
     spec earlier_departments = points
     for g, grade in grades {
       invariant every point: Point {
