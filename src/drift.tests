@@ -49,3 +49,8 @@ test "the warning's advice is a cure at any number of places" (
 test "noise in what's rounded is reported at any number of places that shows it" {
   expect drift_of("x = rounddown({each("", "-")}100 * rate, {each(0..=5)})") is not none
 }
+
+// In binary the product is 0.46499999999999997, and a hundred times that is 46.5 again.
+test "noise that tips a half is reported" {
+  expect drift_of("x = round(31 * 1.5%, 2)") == ("x", 0.46)
+}
