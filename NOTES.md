@@ -4,7 +4,11 @@
 - **What is "the same exact value" in a spreadsheet?** Spreadsheets calculate in binary, to about 15
   digits. We take it to mean that each cell's formula, calculated in exact fractions, equals its
   model entry. If binary arithmetic may visibly differ, we warn and still write the workbook. Should
-  that be refused?
+  that be refused? Ordinary plans can get the warning, as `round(31 * 1.5%, 2)` does, and a real
+  spreadsheet may well correct that noise. No workbook has been tried in one.
+- **How large a model should be accepted?** We refuse only what the file can't hold, which is over
+  about 153 million entries. Each takes about 450 bytes of memory, so a smaller model can still run
+  out of it. A lower limit would catch more mistyped years, and might refuse a real plan.
 - **Can a department that has children have people of its own?** We say no. Numbers belong to teams,
   which are the departments with no children. Give a head office a team of its own.
 - **Should edits to a workbook come back to the model?** They don't, and `build` replaces the file
@@ -41,4 +45,7 @@
   It assumes that a spreadsheet rounds a float's shortest decimal, and corrects no noise.
 - Results are shown whole if all of a block's values are, to four places if all are below 1, and
   otherwise to two. The cells keep their full values.
+- `build` saves before it prints its summary. If only the printing fails, it exits with 3 and the
+  new workbook is in place.
+- A `sum` over grades, by team and month, lists each grade's cell, so it's refused above 255 grades.
 - `build` won't overwrite its own model, and the same model always gives the same bytes.

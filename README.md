@@ -27,6 +27,7 @@ Build it with `stet build`, which writes tmp/main.
     tmp/main show examples/plan.hc budget --formulas
     tmp/main trace examples/plan.hc 'Results!F47'        # where does this number come from?
     tmp/main trace examples/plan.hc 'cost[Apps, Senior, 2027-04]'
+    tmp/main trace examples/plan.hc '(sum(people, month))[Sales]'   # an entry on Workings
 
 It exits with 1 for a mistake in the model, 2 for a bad command line or a model that can't be read,
 3 if the output can't be written, and 4 if the cells fail their check, which would be a bug.
@@ -80,7 +81,8 @@ src/rules.stet states the main claims, and src/meaning.stet says what they take 
 **Proved:**
 - Adding, subtracting, multiplying, dividing, comparing and the three roundings give the exact
   answers, at any size. That a canceled factor divides exactly is checked on every call.
-- Every entry of the model has the value that its definition gives from the other entries.
+- Every entry of the model has the value that its definition gives from the other entries. An
+  input's comes from the last row that covers it.
 - A `sum` adds up each entry along its dimensions once, and a `rollup` each team at or below its
   department once. Neither adds up a department along with one that's below it. This stops at a
   chosen subtotal, as above.
@@ -89,18 +91,21 @@ src/rules.stet states the main claims, and src/meaning.stet says what they take 
 - Every entry has exactly one cell, and no two share one. Within a block, entries go down and across
   in the order that their members were declared. Every block fits on its sheet.
 - Packing rows into ranges covers each of those rows once, and no others.
-- Nothing is saved but the encoding of a workbook that has passed the check below.
+- Nothing is saved but the encoding of a workbook that has passed the check below, and it's only
+  saved once the system has said that the output isn't the model's own file.
+- A model with more entries than a 4 GiB file could hold is refused before its entries are listed.
 
 **Checked on every run,** before anything is shown or saved. Writing the cells isn't proved, but it's
 proved that a workbook only passes this check if:
 - Every entry's cell holds its exact value, and each formula, read back from its text and calculated
-  from the other cells, gives that value.
+  from the other cells, gives that value. That's for the model's own inputs, so a branch of `if`
+  that isn't taken only has its references checked.
 - Each formula refers to the cells of the entries that it depends on, and to no others.
 - Each input's cell is an editable number. No other cell is editable, and no cell but an entry's
   holds a number.
 
 **Only tested:**
-- Reading the model, including its members and its inputs' numbers. That a valid model compiles, and
+- Reading the model, including its members and its inputs' rows. That a valid model compiles, and
   that each kind of mistake is refused.
 - Inferring dimensions, and so that a result has all the entries that it should, and that a formula
   only names entries that exist.
@@ -110,6 +115,7 @@ proved that a workbook only passes this check if:
 - That recalculating a whole saved file gives the model's values, before and after editing its
   inputs. test/workbooks.py compares it with a second implementation.
 - That a crash leaves the old workbook or the new one.
+- That the time to build grows in step with a model's size.
 
 **Spreadsheets calculate in binary,** to about 15 digits, which can tip a rounding or a comparison.
 So `build` and `check` also recalculate in binary, and warn of the first cell that visibly differs.
