@@ -1,28 +1,26 @@
 # Notes
 
 ## Open questions
-- **What is "the same exact value" in a spreadsheet?** Spreadsheets calculate in binary, to about 15
-  digits. We take it to mean that each cell's formula, calculated in exact fractions, equals its
-  model entry. If binary arithmetic may visibly differ, we warn and still write the workbook. Should
-  that be refused? Ordinary plans can get the warning, as `round(31 * 1.5%, 2)` does, and a real
-  spreadsheet may well correct that noise. No workbook has been tried in one.
-- **How large a model should be accepted?** We refuse only what the file can't hold, which is over
-  about 153 million entries. Each takes about 450 bytes of memory, so a smaller model can still run
-  out of it. A lower limit would catch more mistyped years, and might refuse a real plan.
-- **Can a department that has children have people of its own?** We say no. Numbers belong to teams,
-  which are the departments with no children. Give a head office a team of its own.
-- **Should edits to a workbook come back to the model?** They don't, and `build` replaces the file
-  that it's given, along with any edits in it.
+- **Does a number stand for one entry alone if later rows override all its others?** We say no. In
+  `salary[grade] = 50; Senior: 90`, the 50 is a default, so an edit to Junior becomes a new row.
+- **What if no new row can hold an edit?** Two rows can't have the same heading, and `collect` keeps
+  all other text. In `A, Junior: 1; A: 2; Junior: 3`, every heading over `[A, Junior]` is taken. We
+  refuse that edit with exit code 1, and point to the first row, which has no effect and can go.
+- **Is a returned workbook with no Inputs sheet refused with 1 or 2?** We say 2, as it's not a copy.
 
 ## Rules that must always hold
-1. Every generated cell has the same exact value as its model entry.
+1. Every generated cell has the same exact value as its model entry, when its formula is calculated
+   in exact fractions. If binary arithmetic may visibly differ, that's only a warning.
 2. A subtotal never includes both a department and that department's own children, and it counts
    each team below it once. This is about the entries that a `sum` or a `rollup` adds up. A formula
    may do as it likes with a chosen subtotal, such as `rollup(x)[Eng]`, even inside a `sum`.
 3. Each input has one editable cell, and every formula that depends on it refers to that cell.
 4. No two entries share a cell.
 5. A promotion never makes or loses a person.
-6. A model with a mistake in it writes no workbook, and a failed run never damages the old one.
+6. A model with a mistake in it writes nothing, and a failed run never damages any file.
+7. In the model that `collect` writes, each edited entry has exactly its edited number, and every
+   other input entry and every formula is as it was.
+8. No edit is lost silently, and the order of the returned workbooks never changes the new model.
 
 ## Other rules
 - An input with dimensions has a cell for each entry, even if one number fills them all. Every entry
@@ -45,7 +43,31 @@
   It assumes that a spreadsheet rounds a float's shortest decimal, and corrects no noise.
 - Results are shown whole if all of a block's values are, to four places if all are below 1, and
   otherwise to two. The cells keep their full values.
-- `build` saves before it prints its summary. If only the printing fails, it exits with 3 and the
-  new workbook is in place.
+- `build` and `collect` save before they print. If only the printing fails, they exit with 3 and the
+  new file is in place.
 - A `sum` over grades, by team and month, lists each grade's cell, so it's refused above 255 grades.
-- `build` won't overwrite its own model, and the same model always gives the same bytes.
+- `build` replaces the file that it's given, edits and all, but won't overwrite its own model. The
+  same model always gives the same bytes.
+- Size is only limited by the file, to about 153 million entries. Memory may run out before that.
+
+## Other rules of `collect`
+- A number's sixteenth digit rounds it away from zero if it's 5 or more.
+- These hold no number: TRUE, FALSE, text that's empty or looks like a number, a formula with no
+  saved result, and a number outside a float's range.
+- An entry is no longer an input's if the input's dimensions have changed. That's only refused where
+  there's an edit, but an input cell with no number is always refused.
+- Titles and headings are labels too. If a workbook's labels have moved, its inputs aren't read, but
+  the other workbooks' refusals are still reported.
+- A bad file is reported before a mistake in MODEL, and that in place of any other refusal.
+- A workbook is damaged if any file in it fails its checksum. One with a password, or in the Zip64
+  format that's meant for over 4 GiB, isn't read.
+- SENT is refused with 2 if its blocks have moved, or have a cell with no number. Text just beside or
+  below a block, with no numbers of its own, is a note.
+- The warning is for a plain number in a cell where SENT has a formula, even if it's the same number.
+  A formula that's changed, emptied or replaced by text gets none.
+- In NEW, numbers are written as `show` writes them, so `60_000` may become `65000`. A space goes
+  before one that would read as thousands, as in `1, 200`.
+- New lines follow the input's last row, with its indent and its line ending. Each edit gets a row of
+  its own, and those from one row of the sheet share a line.
+- If an overridden row already has an edit's heading, the edit goes in a list along one dimension,
+  which repeats its neighbors' numbers.
