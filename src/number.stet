@@ -4,6 +4,9 @@ import ./fractions { Fraction }
 
 const smallest_in_a_cell = 2.3e-308
 
+// A spreadsheet drops the digits after these when a number is typed into it.
+pub const max_significant_digits = 15
+
 // Always in lowest terms, so `==` compares values.
 pub type Number { numerator: Integer, denominator: Nat }
   claim @denominator.value() > 0
@@ -65,6 +68,35 @@ pub fn parse(text: Str) -> Number? {
   if whole.is_empty() or fraction.is_empty() { return none }
   digits = try Nat.parse_decimal("{whole}{fraction}")
   reduced(digits.to_integer(), power_of_ten(fraction.size))
+}
+
+// Reads a number as a spreadsheet saves it, such as -2.5000000000000001E-2, and rounds away the
+// digits that come from binary. Returns none if it isn't one that a cell can hold.
+pub fn parse_saved(text: Str) -> Number? {
+  lowered = text.lower_ascii()
+  (signed, power) = lowered.cut('e')
+  (whole, after_point) = (signed.strip_prefix("-") else signed.trim_prefix("+")).cut('.')
+  fraction = after_point else ""
+  digits = "{whole}{fraction}"
+  stated = try i32.of(try (power else "0").to_int())
+  if digits.is_empty() or not digits.bytes.all(byte => byte.is_digit()) { return none }
+
+  // The number is 0.SIGNIFICANT times ten to the exponent, which for a float is at most 309.
+  significant = digits[digits.skip(0, "0")..]
+  if significant.is_empty() { return of(0) }
+  exponent = stated + significant.size - fraction.size
+  if exponent.abs() > 309 { return none }
+
+  mantissa = (try parse("0.{significant.first_bytes(max_significant_digits + 1)}")).rounded(
+    max_significant_digits, :half_up,
+  )
+  value = reduced(
+    scaled(mantissa.numerator, power_of_ten(max(exponent, 0))),
+    mantissa.denominator.mul(power_of_ten(max(-exponent, 0))),
+  )
+
+  if not value.fits_in_a_cell() { return none }
+  if signed.starts_with("-") { value.negated() } else { value }
 }
 
 pub fn Number.is_zero(self) -> Bool {

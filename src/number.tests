@@ -68,3 +68,37 @@ test "a common factor of any size is canceled" (a: Int, b: Divisor, factor: Divi
 
   expect top.divided_by(bottom) == fraction(a, b)
 }
+
+test "a saved number is rounded to 15 significant digits" {
+  (saved, expected) = each(
+    ("2.5000000000000001E-2", "0.025"),
+    ("0.28999999999999998", "0.29"),
+    ("-1.000000000000005", "-1.00000000000001"),
+    ("1.0000000000000049999", "1"),
+    ("9999999999999999", "10000000000000000"),
+    ("0.000123456789012345", "0.000123456789012345"),
+    ("1.5e+020", "150000000000000000000"),
+    ("+.5", "0.5"),
+    ("-0", "0"),
+    ("0E999", "0"),
+  )
+  expect parse_saved(saved)?.exact_text() == expected
+}
+
+test "a saved number has to be one that a cell can hold" {
+  expect parse_saved(each("", "-", ".", "1e", "e1", "1.2.3", "--1", "1,5", "NaN", "INF")) is none
+  expect parse_saved(each("1.8E308", "1E-308", "1E999999999", "1E-9223372036854775808")) is none
+  expect parse_saved(each("1.7E308", "-3E-308")) is not none
+}
+
+type FifteenDigits = Int where -999_999_999_999_999 <= it <= 999_999_999_999_999
+
+test "a typed number comes back from the float that a spreadsheet keeps" (
+  units: FifteenDigits,
+  places: u8,
+) {
+  typed = reduced(Integer.from_int(units), power_of_ten(places % 40))
+  nearest = typed.to_float() else panic("it's small enough")
+  expect parse_saved(typed.exact_text()) == typed
+  expect parse_saved(nearest.to_fixed(60)) == typed
+}

@@ -1,10 +1,7 @@
 // Splits a model's text into tokens.
 import scan
-import ./number { Number }
+import ./number { Number, max_significant_digits }
 import ./problem { problem }
-
-// A spreadsheet drops the digits after these when a number is typed into it.
-const max_significant_digits = 15
 
 const digits = ascii_set("0123456789")
 const numeral_characters = ascii_set("0123456789_.")
