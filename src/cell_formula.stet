@@ -53,6 +53,12 @@ pub fn parse(text: Str, sheet: Role) -> Formula? {
 pub fn parse_cell(text: Str) -> Address? {
   var input = scan.new(text)
   sheet = try read_sheet(edit input)
+  parse_cell_on(sheet, input.rest)
+}
+
+// Reads one cell without its sheet, as in C5.
+pub fn parse_cell_on(sheet: Role, text: Str) -> Address? {
+  var input = scan.new(text)
   at = try read_address(edit input, sheet)
   if input.is_at_end() { at } else { none }
 }
