@@ -8,8 +8,8 @@ import ./model { Role }
 
 pub const label_columns = 2
 pub const label_rows = 2
-const first_block_row = 2  // below the sheet's own title
-const gap_rows = 1
+pub const first_block_row = 2  // below the sheet's own title
+pub const gap_rows = 1
 
 // A number for each axis: either how many entries a block has along it, or the rank of one entry.
 pub data Triple { department: Size, grade: Size, month: Size }

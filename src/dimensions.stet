@@ -185,6 +185,8 @@ pub fn Dimensions.name(self, axis: Axis, position: Size) -> Str {
   }
 }
 
+pub fn Dimensions.member(self, name: Str) -> Member? { @members.get(name) }
+
 // Whether the member is a department with children.
 pub fn Dimensions.is_group(self, member: Member) -> Bool {
   member.axis is :department and not @org.departments[member.position].is_team()

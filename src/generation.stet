@@ -13,7 +13,10 @@ import ./workbook { Cell, Content, Format, Look, Style, Workbook }
 
 const max_label_characters = 32_767  // Excel's limit
 
-table sheet_title(sheet: Role) -> Str {
+// The heading of a block's only column, if no dimension runs across.
+pub const value_heading = "value"
+
+pub table sheet_title(sheet: Role) -> Str {
   :input  => "Inputs: change the yellow cells, and everything else follows"
   :result => "Results: calculated from the Inputs sheet"
   :step   => "Workings: parts of the formulas on the Results sheet"
@@ -62,7 +65,7 @@ fn Generator.put_labels(edit self, variable: Size, title: Str) {
   }
 }
 
-fn label_column(axis: Axis) -> Size {
+pub fn label_column(axis: Axis) -> Size {
   if axis is :grade { 0 } else { 1 }
 }
 
@@ -77,7 +80,7 @@ fn Generator.put_headings(edit self, variable: Size, start: Address) {
   names: List<Text> = match axis_across(shape) {
     some(axis) =>
       List.filled_by(@model.dimensions.count(axis), at => "{@model.dimensions.name(axis, at)}")
-    none => ["value"]
+    none => [value_heading]
   }
 
   for at, name in names {

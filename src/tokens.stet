@@ -31,6 +31,8 @@ pub fn spell_name(name: Str) -> Text {
   if is_word { name } else { "\"{name}\"" }
 }
 
+pub fn is_month(name: Str) -> Bool { name.size == 7 and starts_with_shape(name, "0000-00") }
+
 // Returns each statement's tokens. A statement starts at the left margin, and goes on over any
 // indented lines.
 pub fn statements(source: Str) -> List<List<Token>> {

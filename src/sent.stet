@@ -1,0 +1,192 @@
+// The workbook that was sent out. Its model may have changed since, so its input cells are found by
+// their labels alone.
+import ./address { Address }
+import ./blocks { first_block_row, gap_rows, label_columns, label_rows }
+import ./damage { Damage, damage }
+import ./generation { label_column, sheet_title, value_heading }
+import ./layout { axes_down, axis_across }
+import ./model { Entry, Model, Role }
+import ./number { Number }
+import ./saved { Grid, Saved }
+import ./shapes { Axis, Point }
+import ./tokens { is_month, spell_name }
+
+// What the sheet calls an input cell. `down` has its row's labels from left to right, and `across`
+// its column's, which doesn't say whether it's a grade or a month.
+pub data Labels { input: Text, down: List<(Axis, Text)>, across: Text? }
+
+// An input cell, and the number that it was sent with.
+pub data Field { at: Address, labels: Labels, number: Number }
+
+// The labels and the fields are those of the Inputs sheet, row by row.
+pub type Sent {
+  pub readonly labels: List<(Address, Text)> = [],
+  pub readonly fields: List<Field> = [],
+  pub readonly formulas: Set<Address> = Set(),
+}
+
+pub fn Sent.read(bytes: [u8]) -> Sent {
+  saved = Saved.open(bytes)
+  sheets = Role.all.filter(sheet => saved.has(sheet))
+  if sheets.is_empty() { fail damage("it has no Inputs sheet") }
+
+  var sent = Sent {}
+  for sheet in sheets {
+    if sheet is :input {
+      sent.read_inputs(saved.inputs())
+    } else {
+      sent.read_formulas(saved, sheet)
+    }
+  }
+
+  sent
+}
+
+fn not_as_built(at: Address) -> Damage { damage("{at.full_name()} isn't as `build` writes it") }
+
+fn on_inputs(row: Size, column: Size) -> Address { Address { sheet: :input, row, column } }
+
+fn Sent.read_formulas(edit self, saved: Saved, sheet: Role) {
+  corner = Address { sheet, row: 0, column: 0 }
+  var has_title = false
+  saved.each_cell(sheet, (at, cell) => {
+    if at == corner { has_title = cell.value == :text(sheet_title(sheet)) }
+    if cell.has_formula { @formulas.add(at) }
+  })
+
+  if not has_title { fail not_as_built(corner) }
+}
+
+fn Sent.read_inputs(edit self, grid: Grid) {
+  corner = on_inputs(0, 0)
+  if @read_label(grid, corner) != sheet_title(:input) { fail not_as_built(corner) }
+
+  var next = on_inputs(first_block_row, 0), names = Set<Text>()
+  while input_titled(grid, next) is some(name) {
+    if names.has(name) { fail not_as_built(next) }
+    names.add(name)
+    next.row = @read_block(grid, name, next.row) + gap_rows
+  }
+
+  // If a block were passed over, its edits would be lost.
+  if names.is_empty()
+      or grid.cells.count((at, _) => input_titled(grid, at) is not none) > names.size {
+    fail not_as_built(next)
+  }
+}
+
+// Reads a title such as "hires (line 7)". A grade could have that name, but has a number beside it.
+fn input_titled(grid: Grid, at: Address) -> Str? {
+  if at.column != 0 or has_number(grid, at.row, label_columns) { return none }
+  (name, rest) = (try grid.label(at)).cut_text(" (line ")
+  _ = try (try (try rest).strip_suffix(")")).to_u64()
+  name
+}
+
+fn has_number(grid: Grid, row: Size, column: Size) -> Bool {
+  grid.cell(on_inputs(row, column)).is_typed_number()
+}
+
+fn Sent.read_label(edit self, grid: Grid, at: Address) -> Text {
+  text = grid.label(at) else fail not_as_built(at)
+  @labels.push((at, text))
+  text
+}
+
+// Returns the row after the block's last.
+fn Sent.read_block(edit self, grid: Grid, input: Str, title_row: Size) -> Size {
+  first_row = title_row + label_rows
+  heading_row = first_row - 1
+  axes = [Axis.grade, Axis.department].filter(axis => {
+    grid.label(on_inputs(heading_row, label_column(axis))) == axis.name
+  })
+
+  (end_row, end_column) = (find_end_row(grid, first_row, axes), find_end_column(grid, first_row))
+  _ = @read_label(grid, on_inputs(title_row, 0))
+  for axis in axes {
+    _ = @read_label(grid, on_inputs(heading_row, label_column(axis)))
+  }
+
+  var headings = Set<Text>()
+  for column in label_columns..end_column {
+    at = on_inputs(heading_row, column)
+    if not headings.add(@read_label(grid, at)) { fail not_as_built(at) }
+  }
+
+  var across: List<Text?> = headings.map(heading => some(heading)), rows = Set<List<(Axis, Text)>>()
+  if headings.keys() == [value_heading] { across = [none] }
+
+  for row in first_row..end_row {
+    down = axes.map(axis => (axis, @read_label(grid, on_inputs(row, label_column(axis)))))
+    if not rows.add(down) { fail not_as_built(on_inputs(row, label_columns)) }
+    for offset, heading in across {
+      at = on_inputs(row, label_columns + offset)
+      number = grid.cell(at).number() else fail not_as_built(at)
+      @fields.push(Field { at, labels: Labels { input, down, across: heading }, number })
+    }
+  }
+
+  end_row
+}
+
+// A block ends with the last of its labels that has a number. Any text beyond that is a note.
+fn find_end_row(grid: Grid, first_row: Size, axes: [Axis]) -> Size {
+  var end = first_row + 1, row = end
+  column = label_column(axes.last() else return end)
+  while grid.label(on_inputs(row, column)) is not none
+      and input_titled(grid, on_inputs(row, 0)) is none {
+    if has_number(grid, row, label_columns) { end = row + 1 }
+    row += 1
+  }
+
+  end
+}
+
+fn find_end_column(grid: Grid, first_row: Size) -> Size {
+  var end = label_columns + 1, column = end
+  while grid.label(on_inputs(first_row - 1, column)) is not none {
+    if has_number(grid, first_row, column) { end = column + 1 }
+    column += 1
+  }
+
+  end
+}
+
+// As `Model.describe` would name the entry, for when no model has it.
+pub fn Labels.text(self) -> Text {
+  var names = @down.reversed().map(((_, name)) => spell_name(name))
+  if @across is some(name) {
+    names.push(if is_month(name) { name } else { spell_name(name) })
+  }
+
+  if names.is_empty() { @input } else { "{@input}[{names.join(", ")}]" }
+}
+
+// For each field, the entry of an input that its labels name in this model, if it has one.
+pub fn Sent.entries_in(self, model: Model) -> List<Entry?> {
+  var inputs = Map<Text, Size>()
+  for position, variable in model.variables {
+    if variable.role is :input { inputs[variable.name] = position }
+  }
+
+  @fields.map(field => field.labels.entry_of(model, try inputs.get(field.labels.input)))
+}
+
+fn Labels.entry_of(self, model: Model, variable: Size) -> Entry? {
+  shape = model.variables[variable].shape
+  if @down.map(((axis, _)) => axis) != axes_down(shape) { return none }
+
+  var named = copy @down, point = Point {}
+  match axis_across(shape) {
+    some(axis) => named.push((axis, @across else value_heading))  // A lone grade may be named that.
+    none => if @across is not none { return none }
+  }
+
+  for (axis, name) in named {
+    member = try model.dimensions.member(name)
+    if member.axis != axis or model.dimensions.is_group(member) { return none }
+    point = point.moved(axis, member.position)
+  }
+
+  Entry { variable, point }
+}

@@ -1,0 +1,89 @@
+import ./compiler { compile }
+import ./copies { workbook_of }
+import ./samples { small }
+
+const every_shape = """
+  input a = 1
+  input b[department] = 2
+  input c[grade] = 3
+  input d[month] = 4
+  input e[department, grade] = 5
+  input f[department, month] = 6
+  input g[grade, month] = 7
+  input h[department, grade, month] = 8
+  """
+
+test "the labels of each input cell name its own entry, whatever the members are called" {
+  departments = each("A", `All(department, "R&D _x0041_", " a (line 4)", "2027-03")`)
+  grades = each("value", "value, grade", `"a (line 4)", "b (line 5)", Lead`)
+  months = each("2027-01 .. 2027-01", "2027-01 .. 2027-02")
+  source = "departments {departments}\ngrades {grades}\nmonths {months}\n{every_shape}"
+  (compiled, sent) = (compile(source), Sent.read(workbook_of(source)))
+  expect sent.fields.map(field => field.at)
+    == compiled.layout.cells(compiled.model).sorted_by(at => (at.row, at.column))
+
+  for index, found in sent.entries_in(compiled.model) {
+    (entry, field) = (found else panic("the model hasn't changed"), sent.fields[index])
+    expect compiled.layout.cell(compiled.model, entry) == field.at
+    expect compiled.solution.value(compiled.model, entry) == field.number
+    if grades != "value" { expect field.labels.text() == compiled.model.describe(entry) }
+  }
+
+  var labels = List<(Address, Text)>()
+  for row, cells in compiled.workbook.rows(:input) {
+    for column, cell in cells {
+      if cell.content is :label(text) { labels.push((on_inputs(row, column), text)) }
+    }
+  }
+
+  expect sent.labels == labels
+}
+
+// What each cell of `input x[department, grade]`, for A and B and one grade, is in a later model.
+fn found_in(later: Str) -> Text {
+  sent = Sent.read(workbook_of("departments A, B\ngrades G\ninput x[department, grade] = 0"))
+  model = compile(later.replace(" / ", "\n")).model
+  sent.entries_in(model).map(found => found.map(entry => model.describe(entry)) else "-").join(" ")
+}
+
+test "an entry is found in a later model only if that has the same one" {
+  x = "input x[department, grade] = 0"
+  expect found_in("departments C, B, A / grades F, G / input y = 1 / {x}") == "x[A, G] x[B, G]"
+  expect found_in("departments A, {each("C", "B(C)")} / grades G / {x}") == "x[A, G] -"
+  expect found_in("departments A / grades G, B / {x}") == "x[A, G] -"
+
+  other = each(
+    "input y[department, grade] = 0 / x = y",
+    "input x[department] = 0",
+    "input x[grade] = 0",
+    "input x[department, month] = 0",
+    "input x[department, grade, month] = 0",
+  )
+  expect found_in("departments A, B / grades G / months 2027-01 .. 2027-01 / {other}") == "- -"
+}
+
+test "notes beside the blocks are neither labels nor fields" {
+  notes =
+    "Inputs!F4=why Inputs!F5=because Inputs!B8=total Inputs!A12=see Inputs!H2=7 Inputs!A17=end"
+  expect Sent.read(workbook_of(small, notes)) == Sent.read(workbook_of(small))
+}
+
+test "a workbook that isn't as it was built is refused" {
+  (typing, cell) = each(
+    ("Inputs!A1=Mine", "Inputs!A1"),
+    ("Results!A1=Mine", "Results!A1"),
+    ("Inputs!A3=", "Inputs!A3"),
+    ("Inputs!A9=", "Inputs!A9"),
+    ("Inputs!B6=", "Inputs!A7"),
+    ("Inputs!B6=Web", "Inputs!C6"),
+    ("Inputs!D4=Junior", "Inputs!D4"),
+    ("Inputs!D6=soon", "Inputs!D6"),
+  )
+  message = "{cell} isn't as `build` writes it"
+  expect Sent.read(workbook_of(small, typing)) fails Damage { message: message }
+}
+
+test "a model with no inputs has just formulas" {
+  sent = Sent.read(workbook_of("a = 1"))
+  expect sent.fields.is_empty() and sent.formulas.map(at => at.full_name()) == ["Results!C5"]
+}
