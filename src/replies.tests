@@ -1,0 +1,44 @@
+import ./copies { workbook_of }
+import ./damage { Damage }
+import ./samples { small, small_with }
+
+fn reply_to(typing: Str) -> Reply {
+  source = small_with("cost = sum(opening * salary, grade)")
+  read_reply(Sent.read(workbook_of(source)), "a.xlsx", workbook_of(source, typing))
+}
+
+test "notes, retyped numbers and binary noise aren't changes" {
+  reply = reply_to("Inputs!F5=why Inputs!G5=7 Results!F5=7 Inputs!C5=4.0000000000000009 Inputs!D6=")
+  expect reply == Reply { name: "a.xlsx", inputs: :changed(Map()), overwritten: [] }
+}
+
+test "an input may be changed, emptied or given text" {
+  changes: List<(Size, Change)> = [
+    (0, :number(number.of(-3))),
+    (3, :number(number.of(0))),
+    (14, :no_number),
+  ]
+  expect reply_to("Inputs!C5=-3 Inputs!C6= Inputs!E15=soon").inputs
+    == :changed(Map.of_pairs(changes))
+}
+
+test "the first label that isn't in its cell is named" {
+  expect reply_to("Inputs!B5=Data Inputs!B6=Web").inputs is :moved(at, "Web") and at.row == 4
+
+  name = each("A1", "A3", "B4", "E4", "B7", "E14")
+  expect reply_to("Inputs!E14=x Inputs!{name}={each("", "x", "1")}").inputs is :moved(first, _)
+    and first.local_name() == name
+}
+
+test "a number that's typed over a formula is noted" {
+  reply = reply_to("Results!C6=1 Workings!D5=180 Results!C7=text")
+  expect reply.overwritten.map(at => at.full_name()) == ["Results!C6", "Workings!D5"]
+}
+
+test "a workbook needs its inputs, but not its results" {
+  sent = Sent.read(workbook_of(small_with("a = 1")))
+  expect read_reply(sent, "a", workbook_of(small)).inputs == :changed(Map())
+  expect read_reply(sent, "a", workbook_of("a = 1")) fails Damage {
+    message: "it has no Inputs sheet",
+  }
+}
