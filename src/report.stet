@@ -4,6 +4,7 @@ import ./address { Address, column_name }
 import ./blocks { Block, label_columns }
 import ./compiler { Compiled }
 import ./drift { Drift }
+import ./model { Entry }
 import ./number { Number }
 import ./workbook { Cell, Format }
 
@@ -91,6 +92,12 @@ pub fn grid(compiled: Compiled, variable: Size, shows_formulas: Bool) -> Text {
   })
 
   "{cell_text(cells[block.title_row][0], false)}\n{format_table(rows, alignments)}"
+}
+
+// Writes a number as `grid` would, if the entry had it.
+pub fn as_shown(compiled: Compiled, entry: Entry, value: Number) -> Text {
+  at = compiled.layout.cell(compiled.model, entry)
+  formatted(value, compiled.workbook.rows(at.sheet)[at.row][at.column].style.format)
 }
 
 fn cell_text(cell: Cell, shows_formulas: Bool) -> Text {

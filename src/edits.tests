@@ -1,0 +1,69 @@
+import ./compiler { compile }
+import ./copies { workbook_of }
+import ./replies { read_reply }
+
+// `hires` is in C5:D8, with Junior's rows above Senior's, and `bonus` is in C12.
+const plan = """
+  departments A, B
+  grades Junior, Senior
+  months 2027-01 .. 2027-02
+  input hires[department, grade, month] = 1
+  input bonus = 10%
+  """
+
+// The workbooks are named w0, w1 and so on.
+fn merged(model: Str, typings: [Str]) -> List<Text> {
+  (compiled, sent) = (compile(model), Sent.read(workbook_of(plan)))
+  var replies = List<Reply>()
+  for at, typing in typings {
+    replies.push(read_reply(sent, "w{at}", workbook_of(plan, typing)))
+  }
+
+  edits = merge(compiled, sent, replies) catch e { return e.reasons }
+  summary(compiled, edits).lines().map(line => "{line}")
+}
+
+test "edits are listed row by row, with each workbook that made them" {
+  expect merged(plan, ["Inputs!C12=0.125 Inputs!C7=", "", "Inputs!D6=1200 Inputs!C12=0.125"]) == [
+    "hires[B, Junior, 2027-02]: 1 -> 1200 (w2)",
+    "hires[A, Senior, 2027-01]: 1 -> 0 (w0)",
+    "bonus: 10% -> 12.5% (w0, w2)",
+    "3 edits",
+  ]
+}
+
+test "the model's own changes stay, and an edit that it has is skipped" {
+  later = plan.replace("10%", "11%")
+  expect merged(later, [each("", "Inputs!C12=0.11")]) == ["0 edits"]
+  expect merged(later, ["Inputs!C5=2"]) == ["hires[A, Junior, 2027-01]: 1 -> 2 (w0)", "1 edit"]
+}
+
+test "numbers are written as the model now has them" {
+  expect merged(plan.replace("10%", "0.1"), ["Inputs!C12=0.2"])[0] == "bonus: 0.1 -> 0.2 (w0)"
+}
+
+test "two different new numbers are refused, even if the model has one of them" {
+  (later, start) = (plan.replace("10%", "11%"), "bonus at Inputs!C12 has different new numbers:")
+  expect merged(plan, ["Inputs!C12=0.2", "Inputs!C12=0.2", "Inputs!C12="])
+    == ["{start} 20% in w0, 20% in w1, 0% in w2"]
+  expect merged(later, ["Inputs!C12=0.2"]) == ["{start} 20% in w0, 11% in the model"]
+  expect merged(later, ["Inputs!C12=0.11", "Inputs!C12=0.2"])
+    == ["{start} 11% in w0, 20% in w1, 11% in the model"]
+}
+
+test "every reason to refuse is given at once" {
+  typings: List<Str> = [
+    "Inputs!C5=2 Inputs!D5=soon Inputs!C6=4 Inputs!C7=9",
+    "Inputs!B5=B Inputs!C12=unread",
+    "Inputs!C5=3 Inputs!D5=later Inputs!C6=4 Inputs!D8=none",
+  ]
+  expect merged(plan.replace("A, B", "A, B(East, West)"), typings) == [
+    "the label `A` isn't at Inputs!B5 in w1; were rows sorted or inserted?",
+    "hires[A, Junior, 2027-01] at Inputs!C5 has different new numbers: 2 in w0, 3 in w2",
+    "hires[A, Junior, 2027-02] at Inputs!D5 has no number in w0",
+    "hires[A, Junior, 2027-02] at Inputs!D5 has no number in w2",
+    "hires[B, Junior, 2027-01] at Inputs!C6 is no longer an input's entry in the model, but has a "
+      + "new number: 4 in w0, 4 in w2",
+    "hires[B, Senior, 2027-02] at Inputs!D8 has no number in w2",
+  ]
+}
