@@ -4,15 +4,19 @@ import io
 import system
 import ./audit { Mismatch }
 import ./compiler { Compiled, compile }
+import ./damage { Damage }
 import ./drift { first_drift }
+import ./edits { merge }
 import ./excel
 import ./problem { Problem }
 import ./query { find_entry }
+import ./replies { Reply, read_reply }
 import ./report
+import ./sent { Sent }
 
 // Nothing is saved unless the model has compiled and passed its audit.
 claim before io.save(_, _, _) { compile returned _ }
-claim never uses files except [io.read_text, io.is_same_file, io.save]
+claim never uses files except [io.read_text, io.read, io.is_same_file, io.save]
 
 // What's saved is the encoding of the very workbook that was audited.
 claim before io.save(_, bytes, _) {
@@ -37,6 +41,10 @@ type Command =
   | show(model: cli.File, names: List<Text>, Show)  // print the named blocks, or all of them
   // explain a cell, as in Results!C5 or 'cost[Apps, 2027-03]'
   | trace(model: cli.File, entry: Text)
+  // list the edits in returned workbooks, and put them into a new model
+  | collect(model: cli.File, returned: Returned, Collect)
+
+type Returned = List<cli.File> where it.size > 0
 
 data Build {
   out: cli.File,  // the .xlsx file to write
@@ -46,30 +54,41 @@ data Show {
   formulas: Bool,  // print formulas in place of values
 }
 
+data Collect {
+  sent: cli.File,  // the workbook as it was built and sent
+}
+
 Options is cli.Cli { command as "COMMAND" }
 Build is cli.Cli { out as "-o --out FILE" }
 Show is cli.Cli { formulas as "-f --formulas" }
+Collect is cli.Cli { sent as "--sent SENT" }
 
 table Exit    | code: u8 {
   bad_model   | 1
+  refused     | 1
   bad_request | 2
   not_written | 3
   bug         | 4
 }
 
-type Failure { exit: Exit, message: Text }
+type Failure { exit: Exit, lines: List<Text> }
 
 fn failure(exit: Exit, message: Str) -> Failure {
-  Failure { exit, message: "headcount: {message}" }
+  Failure { exit, lines: ["headcount: {message}"] }
 }
 
-fn load(model: cli.File) -> Compiled {
-  source = io.read_text(model.path()) catch e { fail failure(:bad_request, e.unquoted()) }
+fn read_source(model: cli.File) -> Text {
+  io.read_text(model.path()) catch e { fail failure(:bad_request, e.unquoted()) }
+}
+
+fn load(model: cli.File) -> Compiled { compile_source(model, read_source(model)) }
+
+fn compile_source(model: cli.File, source: Str) -> Compiled {
   compile(source) catch e {
     fail match e {
       Problem(problem) => Failure {
         exit: :bad_model,
-        message: "{model.text()}:{problem.located(source)}",
+        lines: ["{model.text()}:{problem.located(source)}"],
       }
       Mismatch(mismatch) =>
         failure(:bug, "internal error: {mismatch.at.full_name()} {mismatch.flaw.message}")
@@ -123,6 +142,44 @@ fn show(compiled: Compiled, names: [Text], options: Show) {
   print(variables.map(variable => report.grid(compiled, variable, options.formulas)).join("\n"))
 }
 
+fn read_workbook(file: cli.File) -> List<u8> {
+  io.read(file.path()) catch e { fail failure(:bad_request, e.unquoted()) }
+}
+
+fn unusable(file: cli.File, damage: Damage) -> Failure {
+  failure(:bad_request, "{file.text()}: can't be read as a model's workbook: {damage.message}")
+}
+
+fn read_returned(sent: Sent, file: cli.File) -> Reply {
+  bytes = read_workbook(file)
+  reply = read_reply(sent, file.text(), bytes) catch damage { fail unusable(file, damage) }
+  for at in reply.overwritten {
+    io.print_error(
+      "headcount: warning: the number at {at.full_name()} in {reply.name} was typed over a "
+        + "formula, and isn't collected"
+    )
+  }
+
+  reply
+}
+
+fn collect(model: cli.File, returned: [cli.File], options: Collect) {
+  source = read_source(model)
+  sent = Sent.read(read_workbook(options.sent)) catch Damage(damage) {
+    fail unusable(options.sent, damage)
+  }
+
+  var replies = List<Reply>()
+  for file in returned { replies.push(read_returned(sent, file)) }
+
+  compiled = compile_source(model, source)
+  merged = merge(compiled, sent, replies) catch refused {
+    fail Failure { exit: :refused, lines: refused.reasons.map(reason => "headcount: {reason}") }
+  }
+
+  print(edits.summary(compiled, merged))
+}
+
 fn run(command: Command) {
   match command {
     :build(model, options) => build(model, options.out)
@@ -137,13 +194,15 @@ fn run(command: Command) {
       id = find_entry(compiled, entry) catch e { fail failure(:bad_request, e.message) }
       print(report.trace_of(compiled, id))
     }
+    :collect(model, returned, options) => collect(model, returned, options)
   }
 }
 
 fn main() -> u8 {
   options = cli.read<Options>("headcount") catch e { return cli.report(e) }
   run(options.command) catch e {
-    return io.report(e.exit.code, "{system.unquoted_line(e.message)}")
+    for line in e.lines { Log.line("{system.unquoted_line(line)}") }
+    return e.exit.code
   }
 
   0

@@ -3,6 +3,7 @@ import server/scenarios {
   CommandResult, check_all_or_nothing, check_concurrent, read_file, read_file_bytes, run_command,
   start_command, write_file,
 }
+import ./copies { workbook_of }
 
 const model = """
   departments All(Web, Sales)
@@ -162,5 +163,118 @@ test "a reader that goes away ends the tool with 141" with scenarios {
     process = start_command("show m.hc")
     process.close_output()
     expect process.wait_for_exit(1m) == 141
+  })
+}
+
+// `bonus` is in Inputs!C20.
+const plan = """
+  departments Co(Eng(Platform, Apps), Sales)
+  grades Junior, Senior
+  months 2027-01 .. 2027-03
+  headcount = previous(headcount, opening) + hires
+  budget = rollup(sum(headcount * salary * (1 + bonus) / 12, grade, month))
+  input opening[department, grade] = Platform: 4, 2; Apps: 6, 3; Sales: 5, 1
+  input hires[department, grade, month] = 0; Apps, Junior: 1  # one a month
+  input bonus = 10%
+  input salary[grade] = 60_000, 96_000
+
+  """
+
+const later_plan = plan
+  .replace("Eng(", "Eng(Data, ")
+  .replace("= Platform", "= Data: 1, 1; Platform")
+  .replace("96_000", "108_000")
+
+// The plan has been sent, two copies have come back, and the planner has moved on to later.hc.
+fn with_copies(scene: fn()) {
+  raised = plan.replace("10%", "12.5%")
+  sources: List<(Text, Text)> = [
+    ("sent", plan),
+    ("apps", raised.replace("Junior: 1", "Junior: 1, 3, 1")),
+    ("sales", raised.replace("5, 1", "5, 2").replace("  #", "; Sales, Senior, 2027-03: 1  #")),
+  ]
+
+  with_tool(() => {
+    write_file("later.hc", later_plan)
+    for (name, source) in sources {
+      write_file("{name}.hc", source)
+      expect run_command("build {name}.hc -o {name}.xlsx")
+        == printed("{name}.xlsx: 27 inputs and 44 formulas match the model exactly")
+    }
+
+    scene()
+  })
+}
+
+const four_edits = """
+  opening[Sales, Senior]: 1 -> 2 (sales.xlsx)
+  hires[Apps, Junior, 2027-02]: 1 -> 3 (apps.xlsx)
+  hires[Sales, Senior, 2027-03]: 0 -> 1 (sales.xlsx)
+  bonus: 10% -> 12.5% (apps.xlsx, sales.xlsx)
+  4 edits
+  """
+
+test "collect lists the edits to a model that has changed since" with scenarios {
+  with_copies(() => {
+    expect run_command("collect later.hc apps.xlsx sales.xlsx --sent sent.xlsx")
+      == printed(four_edits)
+  })
+}
+
+test "collect refuses an edit that the model has changed, or no longer has" with scenarios {
+  with_copies(() => {
+    write_file("clash.hc", plan.replace("10%", "11%"))
+    expect run_command("collect clash.hc apps.xlsx --sent sent.xlsx") == refused(
+      1,
+      "headcount: bonus at Inputs!C20 has different new numbers: 12.5% in apps.xlsx, 11% in the model",
+    )
+
+    split =
+      plan.replace("Sales)", "Sales(East, West))").replace("Sales: 5, 1", "East: 3, 1; West: 2, 0")
+    write_file("split.hc", split)
+    gone = "is no longer an input's entry in the model, but has a new number"
+    expect run_command("collect split.hc sales.xlsx --sent sent.xlsx") == refused(1, """
+      headcount: opening[Sales, Senior] at Inputs!D7 {gone}: 2 in sales.xlsx
+      headcount: hires[Sales, Senior, 2027-03] at Inputs!E16 {gone}: 1 in sales.xlsx
+      """)
+  })
+}
+
+test "collect warns of a number that's typed over a formula, and goes on" with scenarios {
+  with_copies(() => {
+    write_file("a.xlsx", workbook_of(plan, "Results!C5=9 Inputs!C20="))
+    expect run_command("collect sent.hc a.xlsx --sent sent.xlsx") == CommandResult {
+      stdout: "bonus: 10% -> 0% (a.xlsx)\n1 edit\n",
+      stderr: "headcount: warning: the number at Results!C5 in a.xlsx was typed over a formula, "
+        + "and isn't collected\n",
+    }
+  })
+}
+
+test "collect needs a model without mistakes, and workbooks that it can read" with scenarios {
+  with_copies(() => {
+    write_file("bad.hc", "a = b")
+    expect run_command("collect bad.hc apps.xlsx --sent sent.xlsx")
+      == refused(1, "bad.hc:1:5: `b` isn't defined")
+
+    for files in ["apps.xlsx FILE --sent sent.xlsx", "apps.xlsx --sent FILE"] {
+      expect run_command("collect sent.hc {files.replace("FILE", "x")}")
+        == refused(2, "headcount: x: no such file or folder")
+      expect run_command("collect sent.hc {files.replace("FILE", "m.hc")}") == refused(
+        2,
+        "headcount: m.hc: can't be read as a model's workbook: it isn't a zip archive",
+      )
+    }
+
+    expect run_command("collect sent.hc --sent sent.xlsx").exit_code == 2
+    expect run_command("collect sent.hc apps.xlsx").exit_code == 2
+  })
+}
+
+test "a refusal names every workbook, however many there are" with scenarios {
+  with_copies(() => {
+    write_file("a.xlsx", workbook_of(plan, "Inputs!C20="))
+    outcome = run_command("collect sent.hc {"apps.xlsx ".repeat(60)}a.xlsx --sent sent.xlsx")
+    expect outcome.stderr.ends_with("{"12.5% in apps.xlsx, ".repeat(60)}0% in a.xlsx\n")
   })
 }
