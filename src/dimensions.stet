@@ -194,12 +194,17 @@ pub fn Dimensions.is_group(self, member: Member) -> Bool {
 
 // As in "[Apps, Senior, 2027-03]", or "" for a single number.
 pub fn Dimensions.describe(self, shape: Shape, point: Point) -> Text {
+  if shape.axes().is_empty() { "" } else { "[{@spell(shape, point)}]" }
+}
+
+// As in "Apps, Senior, 2027-03".
+pub fn Dimensions.spell(self, shape: Shape, point: Point) -> Text {
   names = shape.axes().map(axis => {
     name = @name(axis, point.on(axis))
     if axis is :month { "{name}" } else { spell_name(name) }
   })
 
-  if names.is_empty() { "" } else { "[{names.join(", ")}]" }
+  names.join(", ")
 }
 
 // Whether a value of this shape has entries at this position on one of its axes.

@@ -9,14 +9,19 @@ import ./shapes { Axis, Member, Point, Shape }
 pub type Input {
   pub readonly shape: Shape,
   pub readonly is_percent: Bool = false,
+  pub readonly end: Size = 0,  // the offset just after its last token
   rows: Map<Heading, Row> = Map(),
 }
 
 // The member that a row names on each axis, or none where it leaves that open.
 type Heading { department: Size?, grade: Size?, month: Size? }
 
-type Row { position: Size, numbers: Numbers }
+// `numerals` is empty if the row's one number stands for several entries.
+type Row { position: Size, numbers: Numbers, offset: Size, numerals: List<Numeral> }
 type Numbers = same(Number) | along(Axis, List<Number>)
+
+// Where a number is in the model's text. If it starts before its digits, it has a minus sign there.
+pub data Numeral { start: Size, digits: Size, end: Size }
 
 spec fn Heading.covers(self, point: Point) -> Bool {
   (@department is none or @department == point.department)
@@ -45,6 +50,25 @@ pub fn Input.number_at(self, dimensions: Dimensions, point: Point) -> Number? {
     every heading, _ in @rows { not heading.covers(point) }
   }
 
+  match (try @last_row_over(point)).numbers {
+    :same(value) => value
+    :along(axis, numbers) => numbers[dimensions.rank(@shape, axis, point)]
+  }
+}
+
+// Where the entry's number is written, unless that stands for other entries too.
+pub fn Input.own_numeral(self, dimensions: Dimensions, point: Point) -> Numeral? {
+  row = try @last_row_over(point)
+  match row.numbers {
+    :same(_) => row.numerals.first()
+    :along(axis, _) => row.numerals[dimensions.rank(@shape, axis, point)]
+  }
+}
+
+// Where the row with just this heading starts, if there is one.
+pub fn Input.find_row(self, heading: [Member]) -> Size? { @rows.get(heading_of(heading))?.offset }
+
+fn Input.last_row_over(self, point: Point) -> read Row? {
   headings = headings_over(point)
   var last: read Row? = none
   for at, heading in headings {
@@ -60,10 +84,7 @@ pub fn Input.number_at(self, dimensions: Dimensions, point: Point) -> Number? {
     if not (last is some(found) and found.position > row.position) { last = row }
   }
 
-  match (try last).numbers {
-    :same(value) => value
-    :along(axis, numbers) => numbers[dimensions.rank(@shape, axis, point)]
-  }
+  last
 }
 
 fn headings_over(point: Point) -> List<Heading> {
@@ -112,11 +133,12 @@ pub fn read_input(edit input: Reader, dimensions: Dimensions) -> Input {
       fail problem(row_offset, "an earlier row gives these same entries")
     }
 
-    numbers = given.read_numbers(edit input, dimensions, members)
-    given.rows[heading] = Row { position: given.rows.size, numbers }
+    (numbers, numerals) = given.read_numbers(edit input, dimensions, members)
+    given.rows[heading] = Row { position: given.rows.size, numbers, offset: row_offset, numerals }
     _ = input.eat(";")
   }
 
+  given.end = input.offset()
   given
 }
 
@@ -153,13 +175,21 @@ fn Input.read_numbers(
   edit input: Reader,
   dimensions: Dimensions,
   heading: [Member],
-) -> Numbers {
+) -> (Numbers, List<Numeral>) {
   offset = input.offset()
-  var numbers: List<Number> = [@read_number(edit input)]
-  while input.eat(",") { numbers.push(@read_number(edit input)) }
-  if numbers.size == 1 { return :same(numbers[0]) }
+  var numbers = List<Number>(), numerals = List<Numeral>()
+  while numbers.is_empty() or input.eat(",") {
+    (number, numeral) = @read_number(edit input)
+    numbers.push(number)
+    numerals.push(numeral)
+  }
 
   open = @shape.axes().filter(axis => not heading.any(member => member.axis == axis))
+  if numbers.size == 1 {
+    if open.any(axis => dimensions.extent(@shape, axis) > 1) { numerals.clear() }
+    return (:same(numbers[0]), numerals)
+  }
+
   [axis] = open else fail problem(offset, "a list needs a row that leaves just one dimension open")
   count = dimensions.extent(@shape, axis)
   if numbers.size != count {
@@ -167,12 +197,15 @@ fn Input.read_numbers(
     fail problem(offset, "expected one number for each {member}: {count}, not {numbers.size}")
   }
 
-  :along(axis, numbers)
+  (:along(axis, numbers), numerals)
 }
 
-fn Input.read_number(edit self, edit input: Reader) -> Number {
+fn Input.read_number(edit self, edit input: Reader) -> (Number, Numeral) {
+  start = input.offset()
   is_negative = input.eat("-")
   :numeral(value) = copy input.peek().kind else fail input.expected("a number")
-  if input.next().text.ends_with("%") { @is_percent = true }
-  if is_negative { value.negated() } else { value }
+  token = input.next()
+  if token.text.ends_with("%") { @is_percent = true }
+  numeral = Numeral { start, digits: token.offset, end: token.offset + token.text.size }
+  (if is_negative { value.negated() } else { value }, numeral)
 }

@@ -132,6 +132,11 @@ fn read_quoted(edit input: scan.Scanner) -> Text {
 // XML has no way to write U+FFFE or U+FFFF.
 fn is_printable(c: Char) -> Bool { not c.is_unsafe_to_print() and Int(c) is not 0xfffe..=0xffff }
 
+// Read as a list, 90,000 would silently be the two numbers 90 and 0. `rest` follows the first.
+pub fn looks_like_thousands(rest: Str) -> Bool {
+  starts_with_shape(rest, ",000") and not starts_with_shape(rest, ",0000")
+}
+
 fn read_numeral(edit input: scan.Scanner) -> Number {
   start = input.offset()
   plain = input.eat_while(numeral_characters).replace("_", "")
@@ -140,8 +145,7 @@ fn read_numeral(edit input: scan.Scanner) -> Number {
     fail problem(start, "a cell can't hold more than {max_significant_digits} significant digits")
   }
 
-  // Read as a list, 90,000 would silently be the two numbers 90 and 0.
-  if starts_with_shape(input.rest, ",000") and not starts_with_shape(input.rest, ",0000") {
+  if looks_like_thousands(input.rest) {
     fail problem(start, "write thousands as in 90_000, or put a space after a comma in a list")
   }
 
