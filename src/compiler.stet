@@ -8,6 +8,7 @@ import ./inference { read_model }
 import ./layout { Layout }
 import ./meaning { depends_on }
 import ./model { Entry, Model }
+import ./number { Number }
 import ./org { is_within }
 import ./workbook { Workbook }
 
@@ -26,6 +27,8 @@ pub type Compiled {
   claim any cells: List<Address> {
     @layout.is_listed_in(@model, cells) and is_faithful(@model, @solution, @workbook, cells)
   }
+
+pub fn Compiled.value(self, entry: Entry) -> read Number { @solution.value(@model, entry) }
 
 // Fails with a Problem for a mistake in the model, and with a Mismatch for a bug in this program.
 pub fn compile(source: Str) -> Compiled {

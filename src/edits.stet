@@ -57,9 +57,7 @@ fn offers_for(replies: [Reply], field: Size) -> List<Offer> {
   offers
 }
 
-fn current_number(compiled: Compiled, entry: Entry?) -> Number? {
-  compiled.solution.value(compiled.model, try entry)
-}
+fn current_number(compiled: Compiled, entry: Entry?) -> Number? { compiled.value(try entry) }
 
 // `current` is the model's number, if it still has the entry.
 fn judge(sent: Number, current: Number?, offers: [Offer]) -> Verdict {
@@ -110,7 +108,7 @@ fn listed(compiled: Compiled, entry: Entry?, offers: [Offer]) -> Text {
 pub fn summary(compiled: Compiled, edits: [Edit]) -> Text {
   var text = ""
   for Edit { entry, number, workbooks } in edits {
-    before = as_shown(compiled, entry, compiled.solution.value(compiled.model, entry))
+    before = as_shown(compiled, entry, compiled.value(entry))
     after = as_shown(compiled, entry, number)
     text.add("{compiled.model.describe(entry)}: {before} -> {after} ({workbooks.join(", ")})\n")
   }

@@ -12,24 +12,33 @@ import ./problem { Problem }
 import ./query { find_entry }
 import ./replies { Reply, read_reply }
 import ./report
+import ./revision { Miswritten, revise }
 import ./sent { Sent }
 
 // Nothing is saved unless the model has compiled and passed its audit.
 claim before io.save(_, _, _) { compile returned _ }
 claim never uses files except [io.read_text, io.read, io.is_same_file, io.save]
 
-// What's saved is the encoding of the very workbook that was audited.
+// What's saved is the encoding of the very workbook that was audited, or the very text that was
+// checked to have the merged edits.
 claim before io.save(_, bytes, _) {
-  any compile(_) returned compiled {
+  (any compile(_) returned compiled {
     any excel.encode(workbook) returned encoded {
       identical(workbook, compiled.workbook) and bytes == encoded
     }
-  }
+  })
+    or any merge(_, _, _) returned merged {
+      any revise(_, _, applied) returned text { applied == merged and bytes == text.bytes }
+    }
 }
 
-// The workbook is never saved over the file that the model was read from.
+// Nothing is saved over a file that was read.
 claim before io.save(out, _, _) {
   every io.read_text(model) returned _ { io.is_same_file(model, out) returned false }
+}
+
+claim before io.save(out, _, _) {
+  every read_workbook(file, _) returned _ { io.is_same_file(file.path(), out) returned false }
 }
 
 // Compiles a headcount model into spreadsheet cells.
@@ -56,12 +65,13 @@ data Show {
 
 data Collect {
   sent: cli.File,  // the workbook as it was built and sent
+  out: cli.File?,  // the new model to write
 }
 
 Options is cli.Cli { command as "COMMAND" }
 Build is cli.Cli { out as "-o --out FILE" }
 Show is cli.Cli { formulas as "-f --formulas" }
-Collect is cli.Cli { sent as "--sent SENT" }
+Collect is cli.Cli { sent as "--sent SENT", out as "-o --out NEW" }
 
 table Exit    | code: u8 {
   bad_model   | 1
@@ -86,14 +96,18 @@ fn load(model: cli.File) -> Compiled { compile_source(model, read_source(model))
 fn compile_source(model: cli.File, source: Str) -> Compiled {
   compile(source) catch e {
     fail match e {
-      Problem(problem) => Failure {
-        exit: :bad_model,
-        lines: ["{model.text()}:{problem.located(source)}"],
-      }
-      Mismatch(mismatch) =>
-        failure(:bug, "internal error: {mismatch.at.full_name()} {mismatch.flaw.message}")
+      Problem(problem) => mistake(model, source, problem)
+      Mismatch(mismatch) => failed_audit(mismatch)
     }
   }
+}
+
+fn mistake(model: cli.File, source: Str, problem: Problem) -> Failure {
+  Failure { exit: :bad_model, lines: ["{model.text()}:{problem.located(source)}"] }
+}
+
+fn failed_audit(mismatch: Mismatch) -> Failure {
+  failure(:bug, "internal error: {mismatch.at.full_name()} {mismatch.flaw.message}")
 }
 
 fn warn_of_drift(compiled: Compiled) {
@@ -142,16 +156,29 @@ fn show(compiled: Compiled, names: [Text], options: Show) {
   print(variables.map(variable => report.grid(compiled, variable, options.formulas)).join("\n"))
 }
 
-fn read_workbook(file: cli.File) -> List<u8> {
-  io.read(file.path()) catch e { fail failure(:bad_request, e.unquoted()) }
+fn refuse_to_overwrite(file: cli.File, out: cli.File?) {
+  target = out else return
+  is_same = io.is_same_file(file.path(), target.path()) catch e {
+    fail failure(:not_written, e.unquoted())
+  }
+
+  if is_same {
+    fail failure(:bad_request, "the new model would overwrite {file.text()}")
+  }
+}
+
+fn read_workbook(file: cli.File, out: cli.File?) -> List<u8> {
+  bytes = io.read(file.path()) catch e { fail failure(:bad_request, e.unquoted()) }
+  refuse_to_overwrite(file, out)
+  bytes
 }
 
 fn unusable(file: cli.File, damage: Damage) -> Failure {
   failure(:bad_request, "{file.text()}: can't be read as a model's workbook: {damage.message}")
 }
 
-fn read_returned(sent: Sent, file: cli.File) -> Reply {
-  bytes = read_workbook(file)
+fn read_returned(sent: Sent, file: cli.File, out: cli.File?) -> Reply {
+  bytes = read_workbook(file, out)
   reply = read_reply(sent, file.text(), bytes) catch damage { fail unusable(file, damage) }
   for at in reply.overwritten {
     io.print_error(
@@ -164,17 +191,32 @@ fn read_returned(sent: Sent, file: cli.File) -> Reply {
 }
 
 fn collect(model: cli.File, returned: [cli.File], options: Collect) {
+  claim if options.out is none { io.save never called }
+
   source = read_source(model)
-  sent = Sent.read(read_workbook(options.sent)) catch Damage(damage) {
+  refuse_to_overwrite(model, options.out)
+  sent = Sent.read(read_workbook(options.sent, options.out)) catch Damage(damage) {
     fail unusable(options.sent, damage)
   }
 
   var replies = List<Reply>()
-  for file in returned { replies.push(read_returned(sent, file)) }
+  for file in returned { replies.push(read_returned(sent, file, options.out)) }
 
   compiled = compile_source(model, source)
   merged = merge(compiled, sent, replies) catch refused {
     fail Failure { exit: :refused, lines: refused.reasons.map(reason => "headcount: {reason}") }
+  }
+
+  text = revise(source, compiled, merged) catch e {
+    fail match e {
+      Problem(problem) => mistake(model, source, problem)
+      Mismatch(mismatch) => failed_audit(mismatch)
+      Miswritten(_) => failure(:bug, "internal error: the new model doesn't have just the edits")
+    }
+  }
+
+  if options.out is some(out) {
+    io.save(out.path(), text) catch e { fail failure(:not_written, e.unquoted()) }
   }
 
   print(edits.summary(compiled, merged))

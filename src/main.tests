@@ -224,10 +224,11 @@ test "collect lists the edits to a model that has changed since" with scenarios 
 test "collect refuses an edit that the model has changed, or no longer has" with scenarios {
   with_copies(() => {
     write_file("clash.hc", plan.replace("10%", "11%"))
-    expect run_command("collect clash.hc apps.xlsx --sent sent.xlsx") == refused(
+    expect run_command("collect clash.hc apps.xlsx --sent sent.xlsx -o refused.hc") == refused(
       1,
       "headcount: bonus at Inputs!C20 has different new numbers: 12.5% in apps.xlsx, 11% in the model",
     )
+    expect read_file("refused.hc") is none
 
     split =
       plan.replace("Sales)", "Sales(East, West))").replace("Sales: 5, 1", "East: 3, 1; West: 2, 0")
@@ -276,5 +277,73 @@ test "a refusal names every workbook, however many there are" with scenarios {
     write_file("a.xlsx", workbook_of(plan, "Inputs!C20="))
     outcome = run_command("collect sent.hc {"apps.xlsx ".repeat(60)}a.xlsx --sent sent.xlsx")
     expect outcome.stderr.ends_with("{"12.5% in apps.xlsx, ".repeat(60)}0% in a.xlsx\n")
+  })
+}
+
+test "collect writes a model with the edits, whatever the workbooks' order" with scenarios {
+  with_copies(() => {
+    expect run_command("collect later.hc apps.xlsx sales.xlsx --sent sent.xlsx -o new.hc")
+      == printed(four_edits)
+    rows = "  Apps, Junior, 2027-02: 3\n  Sales, Senior, 2027-03: 1\n"
+    expect read_file("new.hc") == later_plan
+      .replace("5, 1", "5, 2")
+      .replace("input bonus = 10%", "{rows}input bonus = 12.5%")
+    expect run_command("show new.hc budget") == printed("""
+      budget = rollup(sum(headcount * salary * (1 + bonus) / 12, grade, month)) (line 5)
+      Results  A  B                   C
+      15          department      value
+      16          Co            579,375
+      17            Eng         424,125
+      18              Data       47,250
+      19              Platform  128,250
+      20              Apps      248,625
+      21            Sales       155,250
+      """)
+
+    reversed = "sales.xlsx apps.xlsx --sent sent.xlsx"
+    expect run_command("collect new.hc {reversed}") == printed("0 edits")
+    for start in ["later.hc", "new.hc"] {
+      expect run_command("collect {start} {reversed} -o from-{start}").exit_code == 0
+      expect read_file("from-{start}") == read_file("new.hc")
+    }
+  })
+}
+
+test "collect refuses edits that would cause a mistake, with or without -o" with scenarios {
+  with_copies(() => {
+    write_file("share.hc", plan + "share = 1 / (hires - 3)")
+    expect run_command("collect share.hc apps.xlsx --sent sent.xlsx{each("", " -o m.hc")}")
+      == refused(
+        1,
+        "share.hc:10:1: with the edits, share[Apps, Junior, 2027-02] divides by zero; "
+          + "test for that with `if`",
+      )
+    expect read_file("m.hc") == model
+  })
+}
+
+test "collect doesn't write over a file that it reads" with scenarios {
+  with_copies(() => {
+    command = "collect later.hc apps.xlsx sales.xlsx --sent sent.xlsx"
+    for name in ["later.hc", "apps.xlsx", "sales.xlsx", "sent.xlsx"] {
+      before = read_file_bytes(name)
+      expect run_command("{command} -o ./{name}")
+        == refused(2, "headcount: the new model would overwrite {name}")
+      expect read_file_bytes(name) == before
+    }
+
+    outcome = run_command("{command} -o missing/new.hc")
+    expect outcome.exit_code == 3 and outcome.stdout == ""
+  })
+}
+
+test "whatever fails, the new model is the old file or the whole new one" with scenarios {
+  with_copies(() => check_all_or_nothing("collect later.hc apps.xlsx --sent sent.xlsx -o m.hc"))
+}
+
+test "two collects into one file act as if one ran after the other" with scenarios {
+  with_copies(() => {
+    rest = "--sent sent.xlsx -o new.hc"
+    check_concurrent("collect later.hc apps.xlsx {rest}", "collect later.hc sales.xlsx {rest}")
   })
 }

@@ -79,8 +79,7 @@ fn Rewriter.splices(edit self, source: Str, edits: [Edit]) -> List<Splice> {
 }
 
 fn Rewriter.number_text(self, entry: Entry) -> Text {
-  number = @numbers.get(entry) else @compiled.solution.value(@compiled.model, entry)
-  as_shown(@compiled, entry, number)
+  as_shown(@compiled, entry, @numbers.get(entry) else @compiled.value(entry))
 }
 
 // The entries are in one row of the sheet.

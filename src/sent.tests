@@ -25,7 +25,7 @@ test "the labels of each input cell name its own entry, whatever the members are
   for index, found in sent.entries_in(compiled.model) {
     (entry, field) = (found else panic("the model hasn't changed"), sent.fields[index])
     expect compiled.layout.cell(compiled.model, entry) == field.at
-    expect compiled.solution.value(compiled.model, entry) == field.number
+    expect compiled.value(entry) == field.number
     if grades != "value" { expect field.labels.text() == compiled.model.describe(entry) }
   }
 
