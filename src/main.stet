@@ -38,7 +38,7 @@ claim before io.save(out, _, _) {
 }
 
 claim before io.save(out, _, _) {
-  every read_workbook(file, _) returned _ { io.is_same_file(file.path(), out) returned false }
+  every io.read(workbook) returned _ { io.is_same_file(workbook, out) returned false }
 }
 
 // Compiles a headcount model into spreadsheet cells.
@@ -122,13 +122,17 @@ fn print(text: Str) {
   }
 }
 
+fn would_overwrite(file: cli.File, out: cli.File) -> Bool {
+  io.is_same_file(file.path(), out.path()) catch e { fail failure(:not_written, e.unquoted()) }
+}
+
+fn save(out: cli.File, bytes: [u8]) {
+  io.save(out.path(), bytes) catch e { fail failure(:not_written, e.unquoted()) }
+}
+
 fn build(model: cli.File, out: cli.File) {
   compiled = load(model)
-  is_model = io.is_same_file(model.path(), out.path()) catch e {
-    fail failure(:not_written, e.unquoted())
-  }
-
-  if is_model {
+  if would_overwrite(model, out) {
     fail failure(:bad_request, "the workbook would overwrite the model")
   }
 
@@ -136,7 +140,7 @@ fn build(model: cli.File, out: cli.File) {
     fail failure(:not_written, "the workbook is over 4 GiB, which is too large for its format")
   }
 
-  io.save(out.path(), bytes) catch e { fail failure(:not_written, e.unquoted()) }
+  save(out, bytes)
   warn_of_drift(compiled)
   print("{out.text()}: {report.summary(compiled)}\n")
 }
@@ -157,12 +161,7 @@ fn show(compiled: Compiled, names: [Text], options: Show) {
 }
 
 fn refuse_to_overwrite(file: cli.File, out: cli.File?) {
-  target = out else return
-  is_same = io.is_same_file(file.path(), target.path()) catch e {
-    fail failure(:not_written, e.unquoted())
-  }
-
-  if is_same {
+  if out is some(target) and would_overwrite(file, target) {
     fail failure(:bad_request, "the new model would overwrite {file.text()}")
   }
 }
@@ -215,10 +214,7 @@ fn collect(model: cli.File, returned: [cli.File], options: Collect) {
     }
   }
 
-  if options.out is some(out) {
-    io.save(out.path(), text) catch e { fail failure(:not_written, e.unquoted()) }
-  }
-
+  if options.out is some(out) { save(out, text) }
   print(edits.summary(compiled, merged))
 }
 
