@@ -1,5 +1,6 @@
 #!/bin/sh
 # Builds a large company's plan: 400 teams, 8 grades and 60 months, which is over a million cells.
+# Then it collects a copy in which every hire has been edited.
 set -eu
 
 awk 'BEGIN {
@@ -29,3 +30,9 @@ END
 
 "$PROGRAM" build large.hc -o large.xlsx > out
 echo 'large.xlsx: 195,210 inputs and 1,019,340 formulas match the model exactly' | diff - out
+
+sed 's/month] = 1/month] = 2/' large.hc > edited.hc
+"$PROGRAM" build edited.hc -o edited.xlsx > out
+"$PROGRAM" collect large.hc edited.xlsx --sent large.xlsx -o new.hc > out
+test "$(tail -n 1 out)" = '192,000 edits'
+test "$(wc -l < new.hc)" -eq $(($(wc -l < large.hc) + 400 * 8))

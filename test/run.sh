@@ -28,6 +28,22 @@ awk '/^```/ { if (seen++) exit; next } seen' "$examples/../README.md" > readme.h
 expect_exit 0 "$PROGRAM" build readme.hc -o readme.xlsx
 expect_text out 'readme.xlsx: 81 inputs'
 
+# The new model can't replace a file that's read, under any of its names.
+cp readme.xlsx returned.xlsx
+ln returned.xlsx hard-link
+ln -s readme.hc soft-link
+for name in hard-link soft-link; do
+  expect_exit 2 "$PROGRAM" collect readme.hc returned.xlsx --sent readme.xlsx -o "$name"
+  expect_text err 'would overwrite'
+done
+
+for name in . missing/new.hc readme.hc/new.hc; do
+  expect_exit 3 "$PROGRAM" collect readme.hc returned.xlsx --sent readme.xlsx -o "$name"
+done
+
+expect_exit 0 "$PROGRAM" collect readme.hc returned.xlsx --sent=readme.xlsx -o new.hc
+cmp readme.hc new.hc
+
 printf 'a = b\n' > bad.hc
 expect_exit 1 "$PROGRAM" check bad.hc
 expect_text err 'bad.hc:1:5:'
