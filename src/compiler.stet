@@ -28,7 +28,16 @@ pub type Compiled {
     @layout.is_listed_in(@model, cells) and is_faithful(@model, @solution, @workbook, cells)
   }
 
-pub fn Compiled.value(self, entry: Entry) -> read Number { @solution.value(@model, entry) }
+pub spec fn Compiled.number_of(self, entry: Entry) -> Number? {
+  if entry.variable >= @model.variables.size { return none }
+  @solution.values.get(@model.id_of(entry))
+}
+
+pub fn Compiled.value(self, entry: Entry) -> read Number {
+  claim @number_of(entry) == result
+
+  @solution.value(@model, entry)
+}
 
 // Fails with a Problem for a mistake in the model, and with a Mismatch for a bug in this program.
 pub fn compile(source: Str) -> Compiled {

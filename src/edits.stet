@@ -16,8 +16,43 @@ type Offer { workbook: Text, number: Number }
 
 type Verdict = skipped | accepted(Number) | clashes | gone
 
+// Whether the model will have this number, because it's an edit or it has it already.
+spec fn is_kept(compiled: Compiled, edits: [Edit], named: Entry?, number: Number) -> Bool {
+  entry = named else return false
+  compiled.number_of(entry) == number
+    or any change in edits { change.entry == entry and change.number == number }
+}
+
 // Returns the edits in the order of the sent cells, or fails with every reason to refuse them.
 pub fn merge(compiled: Compiled, sent: Sent, replies: [Reply]) -> List<Edit> {
+  spec named = sent.entries_in(compiled.model)
+
+  // No change is lost silently.
+  claim if succeeds {
+    every reply in replies { reply.inputs is :changed(_) }
+  }
+
+  claim if succeeds {
+    every index in 0..sent.fields.size {
+      every reply in replies {
+        if reply.change_to(index) is some(change) {
+          change is :number(number) and is_kept(compiled, result, named[index], number)
+        }
+      }
+    }
+  }
+
+  // No edit is made up, and none undoes a change that the model has had since it was sent.
+  claim if succeeds {
+    every change in result {
+      any index, field in sent.fields {
+        named[index] == change.entry
+          and compiled.number_of(change.entry) == field.number
+          and any reply in replies { reply.change_to(index) == :number(change.number) }
+      }
+    }
+  }
+
   var edits = List<Edit>(), reasons = replies.filter_map(reply => moved_label(reply))
   entries = sent.entries_in(compiled.model)
   for index, field in sent.fields {
@@ -47,6 +82,16 @@ pub fn merge(compiled: Compiled, sent: Sent, replies: [Reply]) -> List<Edit> {
 }
 
 fn offers_for(replies: [Reply], field: Size) -> List<Offer> {
+  claim every offer in result {
+    any reply in replies { reply.change_to(field) == :number(offer.number) }
+  }
+
+  claim every reply in replies {
+    if reply.change_to(field) is some(:number(number)) {
+      any offer in result { offer.number == number }
+    }
+  }
+
   var offers = List<Offer>()
   for reply in replies {
     if reply.change_to(field) is some(:number(number)) {
@@ -61,11 +106,26 @@ fn current_number(compiled: Compiled, entry: Entry?) -> Number? { compiled.value
 
 // `current` is the model's number, if it still has the entry.
 fn judge(sent: Number, current: Number?, offers: [Offer]) -> Verdict {
+  claim (result is :skipped) == every offer in offers { current == offer.number }
+  claim every number: Number {
+    (result == :accepted(number))
+      == (current == sent
+        and number != sent
+        and not offers.is_empty()
+        and every offer in offers { offer.number == number })
+  }
+
   first = offers.first() else return :skipped
   if current is none { return :gone }
   if offers.any(offer => offer.number != first.number) { return :clashes }
   if current == first.number { return :skipped }
   if current == sent { :accepted(first.number) } else { :clashes }
+}
+
+// The order of the workbooks never changes what becomes of a cell.
+pub proof fn order_is_ignored(sent: Number, current: Number?, offers: [Offer], shuffled: [Offer]) {
+  require is_permutation(offers, shuffled)
+  claim judge(sent, current, offers) == judge(sent, current, shuffled)
 }
 
 fn moved_label(reply: Reply) -> Text? {

@@ -191,6 +191,7 @@ fn read_returned(sent: Sent, file: cli.File, out: cli.File?) -> Reply {
 
 fn collect(model: cli.File, returned: [cli.File], options: Collect) {
   claim if options.out is none { io.save never called }
+  claim before merge(_, _, merging) { merging.size == returned.size }
 
   source = read_source(model)
   refuse_to_overwrite(model, options.out)

@@ -30,13 +30,39 @@ pub fn read_reply(sent: Sent, name: Str, bytes: [u8]) -> Reply {
   Reply { name, inputs: compare(sent, saved.inputs()), overwritten }
 }
 
+// An input cell has a change unless it holds the number that was sent.
+spec fn is_change(change: Change?, sent: Number, returned: Number?) -> Bool {
+  match change {
+    none => returned == sent
+    some(:no_number) => returned is none
+    some(:number(number)) => returned == number and number != sent
+  }
+}
+
 fn compare(sent: Sent, grid: Grid) -> Inputs {
+  claim (result is :changed(_)) == every label in sent.labels { grid.label(label.0) == label.1 }
+
+  claim if result is :changed(changes) {
+    every index, field in sent.fields {
+      is_change(changes.get(index), field.number, grid.cell(field.at).number())
+    }
+  }
+
   for (at, label) in sent.labels {
     if grid.label(at) != label { return :moved(at, label) }
   }
 
   var changes = Map<Size, Change>()
   for index, field in sent.fields {
+    invariant every done, _ in changes { done < index }
+    invariant every done in 0..index {
+      is_change(
+        changes.get(done),
+        sent.fields[done].number,
+        grid.cell(sent.fields[done].at).number(),
+      )
+    }
+
     match grid.cell(field.at).number() {
       some(number) => if number != field.number { changes[index] = :number(number) }
       none => changes[index] = :no_number

@@ -1,5 +1,5 @@
 // The first four rules in NOTES.md, for any model that compiles. The fifth is in promotion.stet,
-// and the sixth in main.stet.
+// the sixth in main.stet, the seventh in revision.stet and the eighth in edits.stet.
 part of compiler
 
 spec fn Compiled.is_cell_of(self, entry: Entry, at: Address) -> Bool {
