@@ -129,8 +129,10 @@ proof fn an_id_has_one_cell(compiled: Compiled, entry: Entry, at: Address) {
       }
     }
   } by {
-    // The same id means the same entry, and so the same cell.
+    // The same id means the same entry.
     compiled.model.ids_differ(entry, other)
+
+    // The same entry means the same cell.
     an_entry_has_its_own_cell(compiled, entry, at, other, other_at)
   }
 
