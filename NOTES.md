@@ -68,6 +68,7 @@
 - In NEW, numbers are written as `show` writes them, so `60_000` may become `65000`. A space goes
   before one that would read as thousands, as in `1, 200`.
 - New lines follow the input's last row, with its indent and its line ending. Each edit gets a row of
-  its own, and those from one row of the sheet share a line.
+  its own, and those from one row of the sheet share a line. A whole row of the sheet becomes one
+  list, if it has a heading and no row has that yet.
 - If an overridden row already has an edit's heading, the edit goes in a list along one dimension,
   which repeats its neighbors' numbers.

@@ -28,13 +28,40 @@ Build it with `stet build`, which writes tmp/main.
     tmp/main trace examples/plan.hc 'Results!F47'        # where does this number come from?
     tmp/main trace examples/plan.hc 'cost[Apps, Senior, 2027-04]'
     tmp/main trace examples/plan.hc '(sum(people, month))[Sales]'   # an entry on Workings
+    tmp/main collect examples/plan.hc apps.xlsx sales.xlsx --sent tmp/plan.xlsx -o tmp/new.hc
 
-It exits with 1 for a mistake in the model, 2 for a bad command line or a model that can't be read,
-3 if the output can't be written, and 4 if the cells fail their check, which would be a bug.
+It exits with 1 for a mistake in the model or a refused edit, 2 for a bad command line or a file that
+can't be read, 3 if the output can't be written, and 4 if the cells or a new model fail their check,
+which would be a bug.
 
 Each variable is a labeled block, titled with its formula and its line in the model. The **Inputs**
 sheet has the yellow cells to edit, and **Results** has the named formulas. **Workings** has the
 parts of formulas that need cells of their own, such as what a `sum` adds up.
+
+## Collecting edits
+Keep the workbook that you send out. `collect MODEL RETURNED... --sent SENT` lists each input cell
+whose number differs from SENT's, with the copies that changed it:
+
+    hires[Apps, Junior, 2027-02]: 1 -> 3 (apps.xlsx)
+    bonus: 10% -> 12.5% (apps.xlsx, sales.xlsx)
+    2 edits
+
+A cell belongs to the entry that its labels name, so you can go on changing MODEL meanwhile. Your
+changes stay, and an edit that MODEL already has is skipped. Numbers are rounded to 15 significant
+digits, a formula counts as its saved result, and an emptied cell as 0. Added sheets and notes in
+spare cells are ignored. A number that's typed over a formula isn't collected, and gets a warning.
+
+`-o NEW` also writes MODEL's text with the edits in it. A number that stands for one entry is changed
+where it stands, and other edits become rows at the end of their input. All other text stays as it
+is. NEW can't be one of the files that are read.
+
+It refuses, and writes nothing, in these cases. It reports all of the first four together.
+- An entry has two different new numbers, from two workbooks or from a workbook and MODEL.
+- An edit is to an entry that's no longer an input's in MODEL.
+- An input cell holds no number, such as text or an error.
+- A label has moved, as after sorting or inserting rows.
+- MODEL has a mistake, or would with the edits. That includes needing a second row with the same
+  heading, where a later row overrides the first and no list can hold the edit.
 
 ## The language
 A statement starts at the left margin and goes on over indented lines. Statements come in any order,
@@ -91,9 +118,15 @@ src/rules.stet states the main claims, and src/meaning.stet says what they take 
 - Every entry has exactly one cell, and no two share one. Within a block, entries go down and across
   in the order that their members were declared. Every block fits on its sheet.
 - Packing rows into ranges covers each of those rows once, and no others.
-- Nothing is saved but the encoding of a workbook that has passed the check below, and it's only
-  saved once the system has said that the output isn't the model's own file.
+- Nothing is saved but the encoding of a workbook, or the text of a new model, that has passed its
+  check below. It's only saved once the system has said that the output is none of the files that
+  were read. Without `-o`, `collect` saves nothing.
 - A model with more entries than a 4 GiB file could hold is refused before its entries are listed.
+- `collect` only accepts a workbook that has each of SENT's labels in place. It notices every input
+  cell whose number differs, and unless it refuses, that number is an edit or is in MODEL already.
+  Every edit comes from a workbook, and none replaces a number that MODEL has changed since SENT.
+  The workbooks' order doesn't change whether a cell's number is accepted, skipped or refused.
+  Reading the files, and finding SENT's labels, its input cells and their entries, is only tested.
 
 **Checked on every run,** before anything is shown or saved. Writing the cells isn't proved, but it's
 proved that a workbook only passes this check if:
@@ -103,6 +136,10 @@ proved that a workbook only passes this check if:
 - Each formula refers to the cells of the entries that it depends on, and to no others.
 - Each input's cell is an editable number. No other cell is editable, and no cell but an entry's
   holds a number.
+
+Writing a new model's text isn't proved either. `collect` compiles it, and it's proved that it only
+passes if each edited entry has exactly its edited number, and every other input entry, the
+dimensions and each formula's text are as in MODEL.
 
 **Only tested:**
 - Reading the model, including its members and its inputs' rows. That a valid model compiles, and
@@ -114,7 +151,11 @@ proved that a workbook only passes this check if:
 - The labels and the .xlsx encoding. The files haven't been opened in Excel or LibreOffice.
 - That recalculating a whole saved file gives the model's values, before and after editing its
   inputs. test/workbooks.py compares it with a second implementation.
-- That a crash leaves the old workbook or the new one.
+- Reading workbooks, and rounding their numbers. The tests' files imitate Excel's and LibreOffice's,
+  and none was saved by either.
+- What `collect` prints, that it accepts what it should, that NEW keeps all other text, and that the
+  workbooks' order doesn't change that text. test/collect.py compares it with a second implementation.
+- That a crash leaves the old file or the new one.
 - That the time to build grows in step with a model's size.
 
 **Spreadsheets calculate in binary,** to about 15 digits, which can tip a rounding or a comparison.
@@ -122,3 +163,4 @@ So `build` and `check` also recalculate in binary, and warn of the first cell th
 That covers the model's own inputs, and not later edits.
 
 A plan of 400 teams, 8 grades and 60 months has 1.2 million cells, and takes about 4 s and 550 MB.
+Collecting a copy of it with 192,000 edits takes about 7 s and 1 GB, and each further copy under 1 s.
