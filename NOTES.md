@@ -1,12 +1,12 @@
 # Notes
 
 ## Open questions
-- **Does a number stand for one entry alone if later rows override all its others?** We say no. In
-  `salary[grade] = 50; Senior: 90`, the 50 is a default, so an edit to Junior becomes a new row.
-- **What if no new row can hold an edit?** Two rows can't have the same heading, and `collect` keeps
-  all other text. In `A, Junior: 1; A: 2; Junior: 3`, every heading over `[A, Junior]` is taken. We
-  refuse that edit with exit code 1, and point to the first row, which has no effect and can go.
-- **Is a returned workbook with no Inputs sheet refused with 1 or 2?** We say 2, as it's not a copy.
+- **What if a `sum` lists a department twice, or along with one above it?** The ticket doesn't call
+  that a mistake, and rule 2 forbids adding both, so we count it once: `sum(x, Eng, Apps)` is
+  `sum(x, Eng)`. For a rolled-up value that's Eng's entry alone, even if it's an average.
+- **Should a `sum` of over 255 separate ranges be split, and not refused?** We refuse it, as before.
+  Listing departments gets there sooner: 32 scattered teams and `grade`, with 8 grades, by month.
+  `sum(sum(x, grade), A, B)` gives the same total in fewer ranges.
 
 ## Rules that must always hold
 1. Every generated cell has the same exact value as its model entry, when its formula is calculated
@@ -21,6 +21,8 @@
 7. In the model that `collect` writes, each edited entry has exactly its edited number, and every
    other input entry and every formula is as it was.
 8. No edit is lost silently, and the order of the returned workbooks never changes the new model.
+9. The order of a `sum`'s list never changes the total.
+10. A model that built before a `sum` could list departments still gives the same workbook.
 
 ## Other rules
 - An input with dimensions has a cell for each entry, even if one number fills them all. Every entry
@@ -46,6 +48,7 @@
 - `build` and `collect` save before they print. If only the printing fails, they exit with 3 and the
   new file is in place.
 - A `sum` over grades, by team and month, lists each grade's cell, so it's refused above 255 grades.
+  One that lists departments is refused above 255 separate ranges.
 - `build` replaces the file that it's given, edits and all, but won't overwrite its own model. The
   same model always gives the same bytes.
 - Size is only limited by the file, to about 153 million entries. Memory may run out before that.
@@ -65,10 +68,13 @@
   below a block, with no numbers of its own, is a note.
 - The warning is for a plain number in a cell where SENT has a formula, even if it's the same number.
   A formula that's changed, emptied or replaced by text gets none.
+- A returned workbook with no Inputs sheet is refused with 2.
+- A default stays a default, even if later rows leave it one entry. In
+  `salary[grade] = 50; Senior: 90`, an edit to Junior becomes a new row.
 - In NEW, numbers are written as `show` writes them, so `60_000` may become `65000`. A space goes
   before one that would read as thousands, as in `1, 200`.
 - New lines follow the input's last row, with its indent and its line ending. Each edit gets a row of
   its own, and those from one row of the sheet share a line. A whole row of the sheet becomes one
   list, if it has a heading and no row has that yet.
 - If an overridden row already has an edit's heading, the edit goes in a list along one dimension,
-  which repeats its neighbors' numbers.
+  which repeats its neighbors' numbers. If no new row can hold it, it's refused with 1.
