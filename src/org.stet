@@ -123,6 +123,23 @@ pub fn Org.teams_within(self, head: Size) -> List<Size> {
   teams
 }
 
+// Returns the listed departments that aren't below another of them, in the order that they were
+// declared.
+pub fn Org.outermost(self, listed: [Size]) -> List<Size> {
+  heads = Set.of(listed)
+  heads.keys().filter(member => not @is_below_any(member, heads)).sorted()
+}
+
+fn Org.is_below_any(self, member: Size, heads: Set<Size>) -> Bool {
+  parent = @departments[member].parent else return false
+  heads.has(parent) or @is_below_any(parent, heads)
+}
+
+// Returns the teams of all the listed departments together.
+pub fn Org.teams_within_any(self, listed: [Size]) -> List<Size> {
+  @outermost(listed).flat_map(head => @teams_within(head))
+}
+
 // Whether each department within `head` that's before `searched` has all its children before `end`.
 spec fn Org.has_children_before(self, head: Int, searched: Int, end: Int) -> Bool {
   every at, department in @departments {
