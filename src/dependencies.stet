@@ -190,8 +190,8 @@ fn sources_of(model: Model, teams: [List<Size>], entry: Entry) -> List<Entry> {
     :rollup(source) => teams[entry.point.department].map(team => {
       Entry { variable: source, point: entry.point.moved(:department, team) }
     })
-    :sum(source, axes) => {
-      points = model.dimensions.spread(model.variables[source].shape, entry.point, axes)
+    :sum(source, axes, listed) => {
+      points = model.dimensions.spread(model.variables[source].shape, entry.point, axes, listed)
       points.map(point => Entry { variable: source, point })
     }
     :formula(expression) => {

@@ -134,14 +134,55 @@ fn Dimensions.register(edit self, name: Str, member: Member, offset: Size) {
 pub fn Dimensions.read_axes(self, edit input: Reader) -> List<Axis> {
   var axes = List<Axis>()
   loop {
-    axis = Axis.from_name(input.peek().spelling())
-      else fail input.expected("`department`, `grade` or `month`")
-    offset = input.next().offset
-    @demand_axis(axis, offset)
-    if axes.has(axis) { fail problem(offset, "`{axis.name}` is listed twice") }
-    axes.push(axis)
+    @read_axis(edit input, edit axes)
     if not input.eat(",") { return axes }
   }
+}
+
+fn Dimensions.read_axis(self, edit input: Reader, edit axes: List<Axis>) {
+  axis = Axis.from_name(input.peek().spelling())
+    else fail input.expected("`department`, `grade` or `month`")
+  offset = input.next().offset
+  @demand_axis(axis, offset)
+  if axes.has(axis) { fail problem(offset, "`{axis.name}` is listed twice") }
+  axes.push(axis)
+}
+
+// Reads a sum's list, such as `Eng, grade, West`. Returns the axes to add up, and the departments.
+pub fn Dimensions.read_summed(self, edit input: Reader) -> (List<Axis>, List<Size>) {
+  var axes = List<Axis>(), listed = List<Size>(), department_offset: Size? = none
+  loop {
+    if Axis.from_name(input.peek().spelling()) is some(axis) {
+      if axis is :department { department_offset = input.offset() }
+      @read_axis(edit input, edit axes)
+    } else {
+      listed.push(@read_listed_department(edit input))
+    }
+
+    if not input.eat(",") { break }
+  }
+
+  first = listed.first() else return (axes, [])
+  if department_offset is some(offset) {
+    name = @name(:department, first)
+    fail problem(offset, "`department` means all of them, so it can't be listed with `{name}`")
+  }
+
+  axes.push(:department)
+  (axes, listed)
+}
+
+fn Dimensions.read_listed_department(self, edit input: Reader) -> Size {
+  if input.peek().kind is not :word | :quoted | :month {
+    fail input.expected("a department or a dimension")
+  }
+
+  token = input.next()
+  if @members.get(token.text) is some(member) and member.axis is :department {
+    return member.position
+  }
+
+  fail problem(token.offset, "`{token.spelling()}` is neither a department nor a dimension")
 }
 
 pub fn Dimensions.demand_axis(self, axis: Axis, offset: Size) {
@@ -297,44 +338,78 @@ pub fn Dimensions.point_at(self, shape: Shape, index: Size) -> Point {
   }
 }
 
-// Whether `other` is at one of the shape's members on the given axes, and at `point` on the rest.
+// Whether a sum along an axis takes in this position. `listed` are the departments that it names.
+pub spec fn Dimensions.is_summed(
+  self,
+  shape: Shape,
+  listed: [Size],
+  axis: Axis,
+  position: Size,
+) -> Bool {
+  if axis is not :department or listed.is_empty() { return @has_position(shape, axis, position) }
+  if shape.level is :teams {
+    any head in listed { @org.has_team_within(position, head) }
+  } else {
+    @org.is_outermost(position, listed)
+  }
+}
+
+// Whether `other` is at a summed position on the given axes, and at `point` on the rest.
 pub spec fn Dimensions.is_along(
   self,
   shape: Shape,
   point: Point,
   axes: [Axis],
+  listed: [Size],
   other: Point,
 ) -> Bool {
   every axis: Axis {
     if axes.has(axis) {
-      @has_position(shape, axis, other.on(axis))
+      @is_summed(shape, listed, axis, other.on(axis))
     } else {
       other.on(axis) == point.on(axis)
     }
   }
 }
 
-// Returns every point of the shape that differs from `point` only on the given axes.
-pub fn Dimensions.spread(self, shape: Shape, point: Point, axes: [Axis]) -> List<Point> {
+// Returns every point of the shape that differs from `point` only on the given axes. If any
+// departments are listed, it keeps to the entries that they stand for.
+pub fn Dimensions.spread(
+  self,
+  shape: Shape,
+  point: Point,
+  axes: [Axis],
+  listed: [Size] = [],
+) -> List<Point> {
   require axes.all(axis => shape.has(axis))
 
   // These are what a `sum` adds up, both in the model and in its cell.
-  claim every other: Point { result.has(other) == @is_along(shape, point, axes, other) }
+  claim every other: Point {
+    result.has(other) == @is_along(shape, point, axes, listed, other)
+  }
+
   claim result.all_distinct(other => other)
 
-  departments = @positions(shape, point, axes, :department)
-  grades = @positions(shape, point, axes, :grade)
-  months = @positions(shape, point, axes, :month)
+  departments = @positions(shape, point, axes, listed, :department)
+  grades = @positions(shape, point, axes, listed, :grade)
+  months = @positions(shape, point, axes, listed, :month)
   combinations(departments, grades, months)
 }
 
 // The positions that `spread` visits on one axis.
-fn Dimensions.positions(self, shape: Shape, point: Point, axes: [Axis], axis: Axis) -> List<Size> {
+fn Dimensions.positions(
+  self,
+  shape: Shape,
+  point: Point,
+  axes: [Axis],
+  listed: [Size],
+  axis: Axis,
+) -> List<Size> {
   proved require shape.has(axis) or not axes.has(axis)
   claim every position: Size {
     result.has(position)
       == if axes.has(axis) {
-        @has_position(shape, axis, position)
+        @is_summed(shape, listed, axis, position)
       } else {
         position == point.on(axis)
       }
@@ -343,6 +418,14 @@ fn Dimensions.positions(self, shape: Shape, point: Point, axes: [Axis], axis: Ax
   claim result.all_distinct(position => position)
 
   if not axes.has(axis) { return [point.on(axis)] }
+  if axis is :department and not listed.is_empty() {
+    return if shape.level is :teams {
+      @org.teams_within_any(listed)
+    } else {
+      @org.outermost(listed)
+    }
+  }
+
   List.filled_by(@extent(shape, axis), rank => @position(shape, axis, rank))
 }
 

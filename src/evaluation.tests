@@ -49,6 +49,41 @@ test "totals, and ratios of totals" {
   expect values("x = rollup(opening)[Senior] / rollup(opening)[Lead]") == "2 1 2 0 3"
 }
 
+test "listed departments count once each, by team or rolled up" {
+  source = each("opening", "rollup(opening)")
+  (list, expected) = each(
+    ("Data", "10 0 1"),
+    ("Sales, Web", "24 8 3"),
+    ("Tech, grade, Sales", "46"),
+    ("Web, Web", "4 2 1"),
+    ("Tech, Web", "14 2 2"),
+    ("Web, Tech, Data, Tech", "14 2 2"),
+    ("Web, All", "34 8 4"),
+  )
+  expect values("x = sum({source}, {list})") == expected
+}
+
+test "in a rolled-up value, a listed department stands for its own entry" {
+  expect values("x = sum(rollup(opening) + 100, Tech, Sales)") == "234 208 204"
+  expect values("x = sum(rollup(opening) + 100, Web, Data)") == "214 202 202"
+  expect values("x = sum(rollup(opening) + 100, Web, Data, Tech)") == "114 102 102"
+}
+
+test "a department that's named like a dimension goes in quotes" {
+  named = """
+    departments department, grade, month
+    grades A, B
+    input y[department, grade] = "department": 1, 2; "grade": 10, 20; "month": 100, 200
+    """
+  (list, expected) = each(
+    ("grade", "3 30 300"),
+    ("department", "111 222"),
+    (`"grade"`, "10 20"),
+    (`"department", grade, "month"`, "303"),
+  )
+  expect values_in("{named}\nx = sum(y, {list})") == expected
+}
+
 test "a promotion moves people up one grade, and never makes or loses one" (
   a: i16,
   b: i16,

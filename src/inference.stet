@@ -39,7 +39,7 @@ fn readers_of(model: Model) -> List<List<Size>> {
   for reader, variable in model.variables {
     match variable.definition {
       :given(_) => {}
-      :rollup(source) | :sum(source, _) => readers[source].push(reader)
+      :rollup(source) | :sum(source, _, _) => readers[source].push(reader)
       :formula(expression) => add_reader(edit readers, reader, expression)
     }
   }
@@ -56,7 +56,7 @@ fn shape_of_variable(model: Model, variable: Variable) -> Shape {
   match variable.definition {
     :given(input) => input.shape
     :rollup(source) => Shape { ..model.variables[source].shape, level: :rolled_up }
-    :sum(source, axes) => without_all(model.variables[source].shape, axes)
+    :sum(source, axes, _) => without_all(model.variables[source].shape, axes)
     :formula(expression) => shape_of(model, expression) else fail problem(
       variable.offset,
       "`{variable.name}` mixes a value by team with a rolled-up one; roll up both, or neither",
@@ -86,7 +86,12 @@ fn check_variable(model: Model, variable: Variable) {
   match variable.definition {
     :given(_) => {}
     :rollup(source) => check_total(model.variables[source], [:department], variable.offset)
-    :sum(source, axes) => check_total(model.variables[source], axes, variable.offset)
+    :sum(source, axes, []) => check_total(model.variables[source], axes, variable.offset)
+
+    // Only the outermost of the listed departments count, so the source may be rolled up.
+    :sum(source, axes, _) => for axis in axes {
+      demand_axis(model.variables[source], axis, variable.offset)
+    }
     :formula(expression) => check_expression(model, expression)
   }
 }

@@ -53,3 +53,17 @@ test "dimensions that don't fit" {
   expect inferred("x = opening[Tech]")
     == "7:12: `Tech` isn't a team; for its subtotal, choose it from rollup(opening)"
 }
+
+test "a total of listed departments keeps its other dimensions" {
+  source = each("opening * hires", "rollup(opening) * hires")
+  expect inferred("x = sum({source}, Tech)") == "[grade, month]"
+  expect inferred("x = sum({source}, Web, month, Sales)") == "[grade]"
+  expect inferred("x = sum({source}, grade, month, All)") == ""
+}
+
+test "a total of listed departments needs a value that has its dimensions" {
+  expect inferred("x = sum(salary, Tech)") == "7:1: `salary` doesn't vary by department"
+  expect inferred("x = 1 + sum(opening[Web], Web)")
+    == "7:9: `opening[Web]` doesn't vary by department"
+  expect inferred("x = sum(opening, Tech, month)") == "7:1: `opening` doesn't vary by month"
+}

@@ -48,8 +48,10 @@ fn Lowering.lower_definition(self, point: Point) -> Piece? {
   piece = match @model.variables[@host].definition {
     :given(_) => return none
     :formula(expression) => @lower(expression, point)
-    :sum(source, axes) =>
-      @total(source, @model.dimensions.spread(@model.variables[source].shape, point, axes), axes)
+    :sum(source, axes, listed) => {
+      points = @model.dimensions.spread(@model.variables[source].shape, point, axes, listed)
+      @total(source, points, axes)
+    }
     :rollup(source) => {
       teams = @model.dimensions.org.teams_within(point.department)
       @total(source, teams.map(team => point.moved(:department, team)), [])

@@ -2,8 +2,7 @@ import ./inference { read_model }
 import ./samples { small_with }
 
 // Returns the formulas of x, or else the mistake in the model.
-fn lowered(formulas: Str) -> List<Text> {
-  source = small_with(formulas)
+fn lowered_in(source: Str) -> List<Text> {
   {
     model = read_model(source)
     layout = Layout.new(model)
@@ -15,6 +14,8 @@ fn lowered(formulas: Str) -> List<Text> {
     [e.located(source)]
   }
 }
+
+fn lowered(formulas: Str) -> List<Text> { lowered_in(small_with(formulas)) }
 
 test "a reference is anchored where it doesn't move with the cell" {
   expect lowered("x = opening * salary")[4] == "Inputs!D6*Inputs!D$11"
@@ -41,6 +42,35 @@ test "totals are ranges of teams" {
   expect lowered("x = sum(opening * hires, department, grade, month)")
     == ["SUM(Workings!$C$5:$E$13)"]
   expect lowered("y = opening * hires\nx = sum(y, grade)")[0] == "SUM(C5,C8,C11)"
+}
+
+test "listed departments that are neighbors share a range" {
+  expect lowered("x = sum(opening, Sales, Data)")[1] == "SUM(Inputs!D$6:D$7)"
+  expect lowered("x = sum(opening, Sales, Web)")[0] == "SUM(Inputs!C$5,Inputs!C$7)"
+  expect lowered("x = sum(opening, Data)")[2] == "Inputs!E$6"
+  expect lowered("x = sum(opening, Data, grade, Tech)") == ["SUM(Inputs!$C$5:$E$6)"]
+  expect lowered("y = rollup(opening)\nx = sum(y, Sales, Web, Tech)")[0] == "SUM(C$6,C$9)"
+  expect lowered("y = opening * hires\nx = sum(y, Sales, Web, grade)")[0]
+    == "SUM(C$5,C$7:C$8,C$10:C$11,C$13)"
+}
+
+test "the order of a sum's list doesn't change its cells" (picks: List<u8>) {
+  names = ["All", "Tech", "Web", "Data", "Sales"]
+  list: List<Text> = ["Data", "grade"] + picks.first_items(6).map(pick => "{names[pick % 5]}")
+  source = each("opening * hires", "rollup(opening * hires)")
+  formulas = lowered("x = sum({source}, {list.join(", ")})")
+  expect formulas.size == 3
+  for reordered in [list.reversed(), list.sorted()] {
+    expect lowered("x = sum({source}, {reordered.join(", ")})") == formulas
+  }
+}
+
+test "a sum may list many departments, in up to 255 ranges" {
+  teams = List.filled_by(600, at => "T{at}").join(", ")
+  (count, step, fits) = each((600, 1, true), (255, 2, true), (256, 2, false))
+  list = List.filled_by(count, at => "T{at * step}").join(", ")
+  formula = lowered_in("departments {teams}\ninput y[department] = 1\nx = sum(y, {list})")[0]
+  expect formula.starts_with("SUM(") == fits and formula.contains("255 arguments") != fits
 }
 
 test "parentheses are kept only where they're needed" {

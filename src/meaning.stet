@@ -54,9 +54,15 @@ pub spec fn depends_on(model: Model, entry: Entry, source: Entry) -> Bool {
   match variable.definition {
     :given(_) => false
     :formula(expression) => mentions(model, expression, entry.point, source)
-    :sum(summed, axes) => source.variable == summed
+    :sum(summed, axes, listed) => source.variable == summed
       and summed < model.variables.size
-      and model.dimensions.is_along(model.variables[summed].shape, entry.point, axes, source.point)
+      and model.dimensions.is_along(
+        model.variables[summed].shape,
+        entry.point,
+        axes,
+        listed,
+        source.point,
+      )
     :rollup(summed) => source.variable == summed
       and model.dimensions.org.has_team_within(source.point.department, entry.point.department)
       and source.point.grade == entry.point.grade
@@ -192,6 +198,6 @@ pub spec fn meets_definition(
     :given(input) => input.gives(model.dimensions, entry.point, value)
     :formula(expression) =>
       value_of(model, values, expression, entry.point) is some(exact) and value.is_worth(exact)
-    :sum(_, _) | :rollup(_) => total_of(values, ids) is some(exact) and value.is_worth(exact)
+    :sum(_, _, _) | :rollup(_) => total_of(values, ids) is some(exact) and value.is_worth(exact)
   }
 }

@@ -41,6 +41,13 @@ pub spec fn Org.has_team_within(self, member: Int, head: Int) -> Bool {
   is_within(@departments, member, head) and not has_children(@departments, member)
 }
 
+// Whether `member` is listed, and no department above it is.
+pub spec fn Org.is_outermost(self, member: Size, listed: [Size]) -> Bool {
+  member < @departments.size
+    and listed.has(member)
+    and every head in listed { head == member or not is_within(@departments, member, head) }
+}
+
 pub spec fn Org.teams_before(self, position: Int) -> Int {
   range_list(0, position).count(earlier => @has_team(earlier))
 }

@@ -170,7 +170,8 @@ fn Parser.read_total(edit self, edit input: Reader, function: Token) -> Definiti
   source = @read_source(edit input)
   if function.text == "rollup" { return :rollup(source) }
   if not input.eat(",") { fail input.expected("`,` and the dimensions to add up") }
-  :sum(source, @dimensions.read_axes(edit input))
+  (axes, listed) = @dimensions.read_summed(edit input)
+  :sum(source, axes, listed)
 }
 
 fn Parser.read_arguments(edit self, edit input: Reader, function: Token) -> Expression {

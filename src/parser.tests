@@ -72,3 +72,24 @@ test "steps that differ only in their quotes aren't shared" {
     """)
   expect parsed.variables.map(variable => variable.name) == ["x", "a", "x[A, G]", `x["A, G"]`]
 }
+
+test "mistakes in a sum's list" {
+  (list, expected) = each(
+    ("A, North", "3:15: `North` is neither a department nor a dimension"),
+    ("G, A", "3:12: `G` is neither a department nor a dimension"),
+    ("A, 2027-01", "3:15: `2027-01` is neither a department nor a dimension"),
+    (`"grade"`, "3:12: `\"grade\"` is neither a department nor a dimension"),
+    ("A, department", "3:15: `department` means all of them, so it can't be listed with `A`"),
+    ("department, B", "3:12: `department` means all of them, so it can't be listed with `B`"),
+    ("grade, A, grade", "3:22: `grade` is listed twice"),
+    ("A, month", "3:15: the model declares no months"),
+    ("A,", "3:14: expected a department or a dimension, but found `)`"),
+  )
+  expect refusal("departments All(A, B)\ngrades G\na = sum(1, {list})") == expected
+}
+
+test "only a sum lists departments" {
+  expect refusal("departments A\ninput x[A] = 1")
+    == "2:9: expected `department`, `grade` or `month`, but found `A`"
+  expect refusal("departments A\nx = rollup(1, A)") == "2:13: expected `)`, but found `,`"
+}

@@ -43,7 +43,7 @@ pub proof fn a_total_never_overlaps(compiled: Compiled, total: Entry, upper: Ent
   spec model = compiled.model
 
   require depends_on(model, total, upper), depends_on(model, total, lower)
-  require model.variables[total.variable].definition is :sum(_, _) | :rollup(_)
+  require model.variables[total.variable].definition is :sum(_, _, _) | :rollup(_)
 
   claim upper.point.department == lower.point.department
     or not is_within(
