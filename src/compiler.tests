@@ -37,6 +37,8 @@ table Wrapper | template: Str {
   by_team     | "sum(A + opening, department)"
   by_both     | "sum(A + opening, grade, department)"
   rolled      | "rollup(A + opening)[Tech, Lead]"
+  listed      | "sum(A + opening, Sales, grade, Web)"
+  overlapping | "sum(rollup(A + opening), Data, Sales, Tech)"
 }
 
 test "a valid model compiles, and passes its audit" (start: Atom, steps: List<(Wrapper, Atom)>) {

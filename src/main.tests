@@ -166,6 +166,92 @@ test "a reader that goes away ends the tool with 141" with scenarios {
   })
 }
 
+const company = """
+  departments Co(Eng(Platform, Apps), Sales(East, West), "People & Finance")
+  grades Junior, Senior
+  months 2027-01 .. 2027-03
+  input opening[department, grade] = Platform: 4, 2; Apps: 6, 3; East: 5, 1; West: 2, 2; "People & Finance": 1, 1
+  input hires[department, grade, month] = 0; Apps, Junior: 1; West, Senior, 2027-03: 2
+  input salary[grade] = 60_000, 96_000
+  headcount = previous(headcount, opening) + hires
+  budget = rollup(sum(headcount * salary / 12, grade, month))
+  """
+
+// Runs the command with this formula on line 9 of plan.hc.
+fn run_with(formula: Str, command: Str) -> CommandResult {
+  write_file("plan.hc", "{company}\n{formula}\n")
+  run_command(command)
+}
+
+test "show prints a total of listed departments" with scenarios {
+  with_tool(() => {
+    product = "product = sum(opening, Eng, West)"
+    expect run_with(product, "show plan.hc product") == printed("""
+      {product} (line 9)
+      Results  A  B       C       D
+      28             Junior  Senior
+      29                 12       7
+      """)
+
+    office = `office = sum(headcount, "People & Finance", grade, Apps, Sales)`
+    expect run_with(office, "show plan.hc office") == printed("""
+      {office} (line 9)
+      Results  A  B        C        D        E
+      28             2027-01  2027-02  2027-03
+      29                  22       23       26
+      """)
+
+    spend = "spend = sum(budget, West, Eng)"
+    expect run_with(spend, "show plan.hc spend") == printed("""
+      {spend} (line 9)
+      Results  A  B        C
+      28               value
+      29             394,000
+      """)
+
+    share =
+      "share = round(100 * sum(headcount * salary / 12, Eng, West, grade, month) / sum(budget, Co))"
+    expect run_with(share, "show plan.hc share") == printed("""
+      {share} (line 9)
+      Results  A  B      C
+      28             value
+      29                74
+      """)
+  })
+}
+
+test "check and trace treat a total of listed departments as any other" with scenarios {
+  with_tool(() => {
+    spend = "spend = sum(budget, West, Apps, Eng)"
+    expect run_with(spend, "check plan.hc").stdout.contains("Results!C29       spend\n")
+    expect run_with(spend, "trace plan.hc spend") == printed("""
+      spend is 394000
+      model: {spend} (line 9)
+      cell:  Results!C29 =SUM($C$19,$C$24)
+      reads:
+        Results!C19  budget[Eng]   300000
+        Results!C24  budget[West]  94000
+      """)
+
+    step =
+      run_with("x = 2 * sum(opening,Eng,West)", "trace plan.hc (sum(opening,Eng,West))[Senior]")
+    expect step.stdout.starts_with("(sum(opening,Eng,West))[Senior] is 7\n")
+  })
+}
+
+test "a mistake in a total of listed departments has its place and its name" with scenarios {
+  with_tool(() => {
+    expect run_with("product = sum(opening, Eng, North)", "check plan.hc")
+      == refused(1, "plan.hc:9:29: `North` is neither a department nor a dimension")
+    expect run_with("product = sum(opening, Eng, department)", "check plan.hc") == refused(
+      1,
+      "plan.hc:9:29: `department` means all of them, so it can't be listed with `Eng`",
+    )
+    expect run_with("product = sum(salary, Eng, West)", "check plan.hc")
+      == refused(1, "plan.hc:9:1: `salary` doesn't vary by department")
+  })
+}
+
 // `bonus` is in Inputs!C20.
 const plan = """
   departments Co(Eng(Platform, Apps), Sales)
