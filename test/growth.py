@@ -24,6 +24,11 @@ def divisions(count):
             "input x[department] = 1\ny = rollup(x) / sum(x, department)")
 
 
+def offices(count):
+    return (f"departments All({listed('D{i}(A{i}, B{i})', count + 1)})\ninput x[department] = 1\n"
+            + listed("y{i} = sum(x, D{i}, A{next})", count, "\n"))
+
+
 def input_rows(count):
     return f"departments {listed('T{i}', count)}\ninput x[department] = {listed('T{i}: {i}', count, '; ')}"
 
@@ -62,7 +67,7 @@ def seconds_to_build(source):
 
 too_slow = []
 for model, count in [(teams, 5000), (divisions, 2000), (input_rows, 5000), (grades, 500), (years, 40),
-                     (formulas_from_the_top_down, 1500), (formulas_from_the_bottom_up, 1500)]:
+                     (offices, 1000), (formulas_from_the_top_down, 1500), (formulas_from_the_bottom_up, 1500)]:
     growth = seconds_to_build(model(count * FACTOR)) / seconds_to_build(model(count))
     if growth > FACTOR * SLACK:
         too_slow.append(f"{FACTOR} times the {model.__name__} took {growth:.0f} times as long")

@@ -36,3 +36,12 @@ sed 's/month] = 1/month] = 2/' large.hc > edited.hc
 "$PROGRAM" collect large.hc edited.xlsx --sent large.xlsx -o new.hc > out
 test "$(tail -n 1 out)" = '192,000 edits'
 test "$(wc -l < new.hc)" -eq $(($(wc -l < large.hc) + 400 * 8))
+
+# Totals of every division, and of 31 scattered teams, whose 8 grades take 248 ranges.
+cat >> large.hc <<END
+office = sum(cost, $(seq -s ', ' -f 'T%g_3' 0 19), $(seq -s ', ' -f 'T%g_7' 0 10), grade)
+gap = sum(cost, $(seq -s ', ' -f 'D%g' 0 19), T0_0, grade, month) - sum(budget, Company, month)
+END
+
+"$PROGRAM" trace large.hc gap > out
+test "$(head -n 1 out)" = 'gap is 0'

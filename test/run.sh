@@ -23,6 +23,11 @@ examples=$(dirname "$0")/../examples
 expect_exit 0 "$PROGRAM" check "$examples/plan.hc"
 expect_text out 'match the model exactly'
 
+# The example gives the same workbook as it did before a sum could list departments.
+expect_exit 0 "$PROGRAM" build "$examples/plan.hc" -o plan.xlsx
+expect_exit 0 cksum plan.xlsx
+expect_text out '3173875820 121429'
+
 # The model in the README is its first fenced block.
 awk '/^```/ { if (seen++) exit; next } seen' "$examples/../README.md" > readme.hc
 expect_exit 0 "$PROGRAM" build readme.hc -o readme.xlsx

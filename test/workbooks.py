@@ -53,6 +53,8 @@ class Model:
         for i in range(4):
             self.define(f"v{i}", self.term(3))
         self.add_running_total()
+        for i in range(3):
+            self.define(f"listed{i}", self.total_of_listed(self.term(1)))
         self.define("subtotal", self.rollup(self.including(self.term(1), "department")))
 
     def department(self, depth):
@@ -120,6 +122,27 @@ class Model:
         keys = list(itertools.product(*(self.members[axis] for axis in axes)))
         return Term(f"sum({term.text}, {', '.join(axes)})", term.axes - set(axes),
                     lambda p: sum(term.at({**p, **dict(zip(axes, key))}) for key in keys))
+
+    def total_of_listed(self, term):
+        """The list may repeat and overlap. Adding 1 makes a subtotal differ from its teams' sum."""
+        rng = self.rng
+        listed = rng.choices(list(self.children), k=rng.randint(1, 5))
+        axes, is_rolled_up = rng.sample(AXES[1:], rng.randint(0, 2)), rng.random() < 0.5
+        term = functools.reduce(self.including, ["department"] + axes, term)
+        below = {lower for name in listed for lower in self.descendants(name)}
+        if is_rolled_up:
+            term, counted = combine("{} + 1", lambda x: x + 1, self.rollup(term)), set(listed) - below
+        else:
+            counted = (set(listed) | below) & set(self.members["department"])
+        words = [f'"{name}"' for name in listed] + axes
+        rng.shuffle(words)
+        keys = list(itertools.product(counted, *(self.members[axis] for axis in axes)))
+        summed = ["department"] + axes
+        return Term(f"sum({term.text}, {', '.join(words)})", term.axes - set(summed),
+                    lambda p: sum(term.at({**p, **dict(zip(summed, key))}) for key in keys))
+
+    def descendants(self, name):
+        return [lower for child in self.children[name] for lower in [child] + self.descendants(child)]
 
     def term(self, depth):
         rng = self.rng
