@@ -10,6 +10,7 @@ import ./meaning { depends_on }
 import ./model { Entry, Model }
 import ./number { Number }
 import ./org { is_within }
+import ./shapes { Shape }
 import ./workbook { Workbook }
 
 part rules

@@ -133,18 +133,51 @@ pub fn Org.teams_within(self, head: Size) -> List<Size> {
 // Returns the listed departments that aren't below another of them, in the order that they were
 // declared.
 pub fn Org.outermost(self, listed: [Size]) -> List<Size> {
+  claim every member: Size { result.has(member) == @is_outermost(member, listed) }
+  claim result.all_distinct(member => member) and result.is_sorted()
+
   heads = Set.of(listed)
   heads.keys().filter(member => not @is_below_any(member, heads)).sorted()
 }
 
 fn Org.is_below_any(self, member: Size, heads: Set<Size>) -> Bool {
+  claim member < @departments.size
+  claim result == any head in heads { head != member and is_within(@departments, member, head) }
+
   parent = @departments[member].parent else return false
   heads.has(parent) or @is_below_any(parent, heads)
 }
 
 // Returns the teams of all the listed departments together.
 pub fn Org.teams_within_any(self, listed: [Size]) -> List<Size> {
-  @outermost(listed).flat_map(head => @teams_within(head))
+  claim every team: Size {
+    result.has(team) == any head in listed { @has_team_within(team, head) }
+  } by {
+    @has_an_outermost(team, listed)
+  }
+
+  claim result.all_distinct(team => team)
+
+  heads = @outermost(listed)
+  var teams = List<Size>()
+  for at, head in heads {
+    invariant every team: Size {
+      teams.has(team) == any done in heads[..at] { @has_team_within(team, done) }
+    }
+
+    invariant teams.all_distinct(team => team)
+
+    within = @teams_within(head)
+    prove every team in within {
+      every done in heads[..at] { not @has_team_within(team, done) }
+    } by {
+      heads_are_nested(@departments, team, head, done)
+    }
+
+    teams.append(within)
+  }
+
+  teams
 }
 
 // Whether each department within `head` that's before `searched` has all its children before `end`.
@@ -174,5 +207,31 @@ pub proof fn nothing_is_below_a_team(departments: [Department], member: Int, hea
 
   if 0 <= member < departments.size and departments[member].parent is some(parent) {
     if parent < member { nothing_is_below_a_team(departments, parent, head) }
+  }
+}
+
+// Of two departments that share a member, one is within the other.
+pub proof fn heads_are_nested(departments: [Department], member: Int, a: Int, b: Int) {
+  decreases member
+  claim if is_within(departments, member, a) and is_within(departments, member, b) {
+    is_within(departments, a, b) or is_within(departments, b, a)
+  }
+
+  if 0 <= member < departments.size and departments[member].parent is some(parent) {
+    if parent < member { heads_are_nested(departments, parent, a, b) }
+  }
+}
+
+// Keeping just the outermost of the listed departments loses nobody.
+pub proof fn Org.has_an_outermost(self, member: Size, listed: [Size]) {
+  decreases member
+  claim if any head in listed { is_within(@departments, member, head) } {
+    any head in listed {
+      is_within(@departments, member, head) and @is_outermost(head, listed)
+    }
+  }
+
+  if member < @departments.size and @departments[member].parent is some(parent) {
+    @has_an_outermost(parent, listed)
   }
 }

@@ -1,5 +1,6 @@
-// The first four rules in NOTES.md, for any model that compiles. The fifth is in promotion.stet,
-// the sixth in main.stet, the seventh in revision.stet and the eighth in edits.stet.
+// The first four rules in NOTES.md and the ninth, for any model that compiles. The fifth is in
+// promotion.stet, the sixth in main.stet, the seventh in revision.stet and the eighth in
+// edits.stet.
 part of compiler
 
 spec fn Compiled.is_cell_of(self, entry: Entry, at: Address) -> Bool {
@@ -53,6 +54,47 @@ pub proof fn a_total_never_overlaps(compiled: Compiled, total: Entry, upper: Ent
   org.nothing_is_below_a_team(
     model.dimensions.org.departments, lower.point.department, upper.point.department,
   )
+}
+
+// Rule 2: by team or rolled up, a `sum` that lists departments covers each of their teams in just
+// one of the departments that it adds up, and covers no other team.
+pub proof fn a_listed_team_counts_once(
+  dimensions: Dimensions,
+  shape: Shape,
+  listed: [Size],
+  team: Size,
+  a: Size,
+  b: Size,
+) {
+  require not listed.is_empty(), dimensions.org.has_team(team)
+
+  spec is_listed = any head in listed { is_within(dimensions.org.departments, team, head) }
+  claim if is_listed {
+    any summed: Size { covers(dimensions, shape, listed, summed, team) }
+  }
+
+  claim if covers(dimensions, shape, listed, a, team) { is_listed }
+  claim if covers(dimensions, shape, listed, a, team)
+      and covers(dimensions, shape, listed, b, team) {
+    a == b
+  }
+
+  dimensions.org.has_an_outermost(team, listed)
+  org.heads_are_nested(dimensions.org.departments, team, a, b)
+  org.nothing_is_below_a_team(dimensions.org.departments, team, a)
+  org.nothing_is_below_a_team(dimensions.org.departments, team, b)
+  prove if is_listed and shape.level is :teams { covers(dimensions, shape, listed, team, team) }
+}
+
+spec fn covers(
+  dimensions: Dimensions,
+  shape: Shape,
+  listed: [Size],
+  summed: Size,
+  team: Size,
+) -> Bool {
+  dimensions.is_summed(shape, listed, :department, summed)
+    and is_within(dimensions.org.departments, team, summed)
 }
 
 // Rule 3: a formula refers to the cell of every entry that it depends on.
@@ -115,6 +157,18 @@ pub proof fn an_entry_has_its_own_cell(
   claim (at_a == at_b) == compiled.model.is_same_entry(a, b)
 
   compiled.layout.cells_differ(compiled.model, a, at_a, b, at_b)
+}
+
+// Rule 9: sums whose lists differ only in their order add up the same entries.
+pub proof fn a_lists_order_is_ignored(model: Model, a: Entry, b: Entry, source: Entry) {
+  require model.has_entry(a), model.has_entry(b), a.point == b.point
+  claim if model.variables[a.variable].definition is :sum(summed, axes, listed)
+      and model.variables[b.variable].definition is :sum(other_summed, other_axes, other_listed)
+      and summed == other_summed
+      and is_permutation(axes, other_axes)
+      and is_permutation(listed, other_listed) {
+    depends_on(model, a, source) == depends_on(model, b, source)
+  }
 }
 
 proof fn an_id_has_one_cell(compiled: Compiled, entry: Entry, at: Address) {
