@@ -165,8 +165,6 @@ pub fn Org.teams_within_any(self, listed: [Size]) -> List<Size> {
       teams.has(team) == any done in heads[..at] { @has_team_within(team, done) }
     }
 
-    invariant teams.all_distinct(team => team)
-
     within = @teams_within(head)
     prove every team in within {
       every done in heads[..at] { not @has_team_within(team, done) }

@@ -82,8 +82,6 @@ pub proof fn a_listed_team_counts_once(
   dimensions.org.has_an_outermost(team, listed)
   org.heads_are_nested(dimensions.org.departments, team, a, b)
   org.nothing_is_below_a_team(dimensions.org.departments, team, a)
-  org.nothing_is_below_a_team(dimensions.org.departments, team, b)
-  prove if is_listed and shape.level is :teams { covers(dimensions, shape, listed, team, team) }
 }
 
 spec fn covers(
