@@ -40,7 +40,8 @@
   a float's range, and a sheet, a formula or a label beyond its limits. So is a file over 4 GiB.
 - A written number that's outside a float's range is refused even in a branch that isn't taken.
 - A value that needs over about 5,000 digits to stay exact is refused, and so is a formula that's
-  nested over about 250 deep.
+  nested over about 250 deep, or has about 8,192 names, numbers and symbols. So a `sum` can list
+  about 4,000 departments.
 - The binary warning is for a difference of more than both a millionth and one part in a billion.
   It assumes that a spreadsheet rounds a float's shortest decimal, and corrects no noise.
 - Results are shown whole if all of a block's values are, to four places if all are below 1, and

@@ -85,11 +85,17 @@ A **formula** has the dimensions of its parts, so it doesn't list any.
 | `below(x, edge)`, `above(x, edge)` | x in the next grade down or up, or `edge` if there's none |
 | `promote(x)` | each grade's net change when x people move up one. Nobody leaves the top grade |
 | `sum(x, grade, month)` | a total over the listed dimensions |
+| `sum(x, Eng, West)`, `sum(x, Eng, grade)` | a total for the listed departments together, and over any listed dimensions |
 | `rollup(x)` | x for every department, with a subtotal for each that has children |
 | `x[Senior, 2027-03]`, `rollup(x)[Sales]` | x at the chosen members |
 
-A rolled-up value can't be added up over departments again, or mixed with a value by team. For an
-average at each level, divide one rollup by another.
+A `sum` may list departments from any level, in any order, but not along with `department`. Each
+stands for its teams, or for its own entry if x is rolled up. One that's repeated, or is below another
+in the list, adds nothing more, so `sum(x, Eng, Apps)` is `sum(x, Eng)`. A department that's named
+`department`, `grade` or `month` goes in quotes there.
+
+A rolled-up value can't be added up over `department`, rolled up again, or mixed with a value by
+team. For an average at each level, divide one rollup by another.
 
 **That protection stops at a chosen subtotal.** `rollup(x)[Eng]` no longer varies by department, so a
 formula can use it anywhere, as shares and allocations need to. Nothing warns you if that counts a
@@ -113,6 +119,9 @@ src/rules.stet states the main claims, and src/meaning.stet says what they take 
 - A `sum` adds up each entry along its dimensions once, and a `rollup` each team at or below its
   department once. Neither adds up a department along with one that's below it. This stops at a
   chosen subtotal, as above.
+- A `sum` that lists departments adds up just their teams, or for a rolled-up value the entries of
+  those that aren't below another in the list. Either way it covers each of their teams once, and no
+  other. The list's order doesn't change which entries it adds up. Reading the list is only tested.
 - `promote(x)` moves people up exactly one grade, and its changes add up to zero over the grades, for
   any number of grades and any values. It doesn't stop more people leaving a grade than are in it.
 - Every entry has exactly one cell, and no two share one. Within a block, entries go down and across
@@ -155,6 +164,8 @@ dimensions and each formula's text are as in MODEL.
   and none was saved by either.
 - What `collect` prints, that it accepts what it should, that NEW keeps all other text, and that the
   workbooks' order doesn't change that text. test/collect.py compares it with a second implementation.
+- That a model gives the same workbook as before a `sum` could list departments. test/run.sh has the
+  example's checksum.
 - That a crash leaves the old file or the new one.
 - That the time to build grows in step with a model's size.
 
