@@ -117,25 +117,33 @@ src/rules.stet states the main claims, and src/meaning.stet says what they take 
 - Every entry of the model has the value that its definition gives from the other entries. An
   input's comes from the last row that covers it.
 - A `sum` adds up each entry along its dimensions once, and a `rollup` each team at or below its
-  department once. Neither adds up a department along with one that's below it. This stops at a
-  chosen subtotal, as above.
-- A `sum` that lists departments adds up just their teams, or for a rolled-up value the entries of
-  those that aren't below another in the list. Either way it covers each of their teams once, and no
-  other. The list's order doesn't change which entries it adds up. Reading the list is only tested.
+  department once. Neither adds up a department along with one that's below it. A formula can still
+  count a team twice, with a chosen subtotal as above, or as in `sum(x, Eng) + sum(x, Apps)`.
+- A `sum` that lists departments covers each of their teams once, and no other, whatever the list's
+  order. For a rolled-up value, it adds each listed department's own entry, unless that department is
+  below another in the list.
 - `promote(x)` moves people up exactly one grade, and its changes add up to zero over the grades, for
   any number of grades and any values. It doesn't stop more people leaving a grade than are in it.
 - Every entry has exactly one cell, and no two share one. Within a block, entries go down and across
   in the order that their members were declared. Every block fits on its sheet.
-- Packing rows into ranges covers each of those rows once, and no others.
-- Nothing is saved but the encoding of a workbook, or the text of a new model, that has passed its
-  check below. It's only saved once the system has said that the output is none of the files that
-  were read. Without `-o`, `collect` saves nothing.
+- Packing a total's rows into ranges, such as C5:C9, covers each of those rows once, and no others.
+- Only a workbook or a new model that has passed its check below is saved, and only after testing
+  that the output isn't one of the files that were read. Without `-o`, `collect` saves nothing.
 - A model with more entries than a 4 GiB file could hold is refused before its entries are listed.
-- `collect` only accepts a workbook that has each of SENT's labels in place. It notices every input
-  cell whose number differs, and unless it refuses, that number is an edit or is in MODEL already.
-  Every edit comes from a workbook, and none replaces a number that MODEL has changed since SENT.
-  The workbooks' order doesn't change whether a cell's number is accepted, skipped or refused.
-  Reading the files, and finding SENT's labels, its input cells and their entries, is only tested.
+- For the labels and input cells that `collect` finds in SENT:
+  - It only accepts a workbook that has each of those labels in place.
+  - It notices each of those cells whose number differs. Unless it refuses, that number becomes an
+    edit or is in MODEL already.
+  - Every edit comes from a workbook, and none replaces a number that MODEL has changed since SENT.
+  - The rule that accepts, skips or refuses a cell's new numbers gives the same answer in any order.
+
+**It isn't proved that `collect` finds every edit.** Reading the files, and finding SENT's labels,
+its input cells and their entries, is only tested. REVIEWS.md has two cases where it loses edits
+without warning:
+- A row is inserted just above the last input's numbers, and that input has no row labels. The
+  workbook isn't refused, and all of that input is collected as 0.
+- An input cell in SENT itself has been emptied, or changed to text or a formula. Edits to its
+  block's last row or column may then be missed, so keep SENT as it was built.
 
 **Checked on every run,** before anything is shown or saved. Writing the cells isn't proved, but it's
 proved that a workbook only passes this check if:
@@ -151,10 +159,10 @@ passes if each edited entry has exactly its edited number, and every other input
 dimensions and each formula's text are as in MODEL.
 
 **Only tested:**
-- Reading the model, including its members and its inputs' rows. That a valid model compiles, and
-  that each kind of mistake is refused.
-- Inferring dimensions, and so that a result has all the entries that it should, and that a formula
-  only names entries that exist.
+- Reading the model, including its members, its inputs' rows and each `sum`'s list. That a valid
+  model compiles, and that each kind of mistake is refused.
+- Inferring dimensions: that a result has all the entries that it should, and that a formula only
+  names entries that exist.
 - The check's own reader and calculator for cell formulas, and its list of a formula's references.
 - That fractions are in lowest terms, and writing them as decimals.
 - The labels and the .xlsx encoding. The files haven't been opened in Excel or LibreOffice.
@@ -175,3 +183,5 @@ That covers the model's own inputs, and not later edits.
 
 A plan of 400 teams, 8 grades and 60 months has 1.2 million cells, and takes about 4 s and 550 MB.
 Collecting a copy of it with 192,000 edits takes about 7 s and 1 GB, and each further copy under 1 s.
+That plan rounds its leavers and promotions each month. Without rounding, exact values grow long, and
+it takes 15 s to build, or 95 s with a rate that has 15 digits.
