@@ -67,3 +67,72 @@ Each of these is documented or could be deliberate, but could hurt a user. I saw
   limits on length and depth.
 - A clash among 40 workbooks, the same one twice, collecting again into the new model, a model from a
   pipe, and an output that's a symbolic or hard link to the model.
+
+## 2027-01-08, a second review, at 2d244d1
+There are three more bugs, all in `collect`. In each, the planner tidies the workbook before sending
+it, and leaves its numbers alone. README.md advises keeping SENT as it was built, but these changes
+lose edits with exit 0 and no warning. I edited the XML too, for want of a spreadsheet program. The
+commands are those above, and ret.xlsx is a copy of the tidied sent.xlsx.
+
+### Bug 3: a blank column or row in SENT hides the edits beyond it
+**Input.** In sent.xlsx, insert a blank column on Inputs before I, between June and July. In ret.xlsx,
+change D14 to 3, O14 to 5 and J35 to 10%.
+
+**Right answer.** Refuse with 2. NOTES.md says that SENT is refused if its blocks have moved, and
+rule 8 that no edit is lost silently.
+
+**What it did.** It lists only February's `1 -> 3`, and `1 edit`. December's hires and July's
+promotion rate are lost. It also loses edits if:
+- SENT's heading I12 is retyped as a date, with no column inserted, and ret.xlsx has 5 in N14.
+- The model is `departments A, B, C` and `input x[department] = 1, 2, 3`, SENT has a blank row between
+  A and B, and ret.xlsx has 9 for C. It prints `0 edits`.
+
+### Bug 4: renaming SENT's Inputs sheet loses every edit
+**Input.** In sent.xlsx, rename the sheet Inputs to `Inputs 2027`. In ret.xlsx, change N14 to 5 and
+D41 to 115000.
+
+**Right answer.** Refuse with 2. NOTES.md and TICKET.md both say so of a returned workbook with no
+Inputs sheet.
+
+**What it did.** It prints `0 edits`, and new.hc is the same as the model. It also prints `0 edits` if
+only SENT's sheet is renamed, or if the new name is `inputs`.
+
+### Bug 5: rewording the last input's title or heading in SENT hides its edits
+**Input.** In sent.xlsx, change Inputs!A39 from `salary (line 14)` to `Annual salary`, or to
+`salary (line 14) - ask HR`. In ret.xlsx, change N14 to 5 and D41 to 115000.
+
+**Right answer.** Refuse with 2, as it does if the title in A29 is reworded. Rule 8 says that no edit
+is lost silently.
+
+**What it did.** It lists only the hire, and `1 edit`. The salary is lost. With bug 3's small model,
+changing the heading `department` in B4 to `Team` loses the 9 for C, and it prints `0 edits`.
+
+### More on bug 1
+Deleting row 41 of a returned workbook also collects all three salaries as 0.
+
+### For the owner to decide
+- **A withdrawn edit stays.** Collect `1 -> 3` for Apps in February. The head then puts February back
+  to 1, and makes March 3. Collecting that into the new model, with the same SENT, lists only March,
+  so both months have 3. Collecting into the original model avoids it. Should README.md say so?
+- **A number that's typed into SENT is never collected.** With 115000 in D41 of SENT and of its copy,
+  it prints `0 edits`, and the model keeps 110000. Should it refuse a SENT that has changed since
+  `build`? That question covers bugs 2 to 5 too.
+- **A whole-number format outlives an edit.** With `input hires = 0`, the cell for `fte = hires * 40%`
+  has a format with no places. So if a head types 1, a spreadsheet would show 0.4 as 0.
+- **A modest plan reaches the limit on digits.** Take 50 teams of 10 to 59 people, 60 months, and
+  `headcount = start * 98.5% + 1`. Then `sum(headcount / start, department)` is refused.
+- **The binary warning's advice fails for large amounts.** `rounddown(round(pay * r, 9))`, for
+  100_000_000 and 29%, is still told to try `round(..., 9)`.
+- **An attachment can take a lot of memory.** A returned workbook of 1 MB, with a file of zeros in it,
+  takes 1 GB to collect.
+
+### What else I tried, and found nothing wrong with
+- 30,000 random models, a third of them garbled. None panicked or failed the cells' check. For each of
+  the 11,390 that compiled, `show` ran, and `trace` gave the same for one cell as for its printed name.
+- How the times of all five commands grow, on ten shapes of model, up to 160,000 teams or 40,000
+  inputs. Also `show`, `trace` and a running allocation of rent on the large plan.
+- Two builds to one file at once, a kill while saving, and a limit on file size. None damaged the file.
+- Outputs that lead to the model through a linked folder or `..`, devices, and names that aren't UTF-8.
+- Members named like titles, headings, months or Excel's escapes, through `collect -o` and a new build.
+- Workbooks at three levels of compression, with empty files, folders and another workbook inside.
+- Signs, precedence and odd numerals in formulas, negative numbers in `show`, and bad cells for `trace`.
