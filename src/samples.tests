@@ -9,3 +9,15 @@ pub const small = """
   """
 
 pub fn small_with(formulas: Str) -> Text { "{small}\n{formulas}" }
+
+// An input for each set of dimensions.
+pub const every_shape = """
+  input a = 1
+  input b[department] = 2
+  input c[grade] = 3
+  input d[month] = 4
+  input e[department, grade] = 5
+  input f[department, month] = 6
+  input g[grade, month] = 7
+  input h[department, grade, month] = 8
+  """

@@ -1,17 +1,6 @@
 import ./compiler { compile }
 import ./copies { workbook_of }
-import ./samples { small }
-
-const every_shape = """
-  input a = 1
-  input b[department] = 2
-  input c[grade] = 3
-  input d[month] = 4
-  input e[department, grade] = 5
-  input f[department, month] = 6
-  input g[grade, month] = 7
-  input h[department, grade, month] = 8
-  """
+import ./samples { every_shape, small }
 
 test "the labels of each input cell name its own entry, whatever the members are called" {
   departments = each("A", `All(department, "R&D _x0041_", " a (line 4)", "2027-03")`)
