@@ -433,3 +433,57 @@ test "two collects into one file act as if one ran after the other" with scenari
     check_concurrent("collect later.hc apps.xlsx {rest}", "collect later.hc sales.xlsx {rest}")
   })
 }
+
+const example: Str = embed "../examples/plan.hc"
+
+// `hires` is in Inputs!C5:E6, and `salary` in C10:D10.
+const two_teams = """
+  departments Apps, Sales
+  grades Junior, Senior
+  months 2027-01 .. 2027-03
+  input hires[department, month] = 1
+  input salary[grade] = 60_000, 96_000
+  joiners = sum(hires, department)
+  monthly = salary / 12
+  """
+
+fn collect_files(source: Str, sent: [u8], returned: [u8]) -> CommandResult {
+  write_file("plan.hc", source)
+  write_file("sent.xlsx", sent)
+  write_file("ret.xlsx", returned)
+  write_file("new.hc", "old")
+  outcome = run_command("collect plan.hc ret.xlsx --sent sent.xlsx -o new.hc")
+  expect (read_file("new.hc") == "old") == (outcome.exit_code != 0)
+  outcome
+}
+
+// The planner tidies the workbook before sending it, and then a head edits a copy.
+fn collect_after(source: Str, tidying: Str, editing: Str) -> CommandResult {
+  collect_files(source, workbook_of(source, tidying), workbook_of(source, "{tidying} {editing}"))
+}
+
+test "collect refuses a copy in which an input with no row labels is empty" with scenarios {
+  with_tool(() => {
+    (source, editing, cell) = each(
+      (example, "+row:Inputs!A41 Inputs!D42=115000", "C41"),
+      (example, "-row:Inputs!A41", "C41"),
+      (two_teams, "+row:Inputs!A10 Inputs!D11=108000", "C10"),
+    )
+    expect collect_after(source, "", editing) == refused(
+      1,
+      "headcount: `salary` at Inputs!{cell} is all empty in ret.xlsx; was a row inserted or "
+        + "deleted? If you mean zero, type 0",
+    )
+  })
+}
+
+test "other emptied cells count as 0, and notes are ignored" with scenarios {
+  with_tool(() => {
+    editing = "Inputs!E6=5 Inputs!C10= Inputs!F6=agreed"
+    expect collect_after(two_teams, "Inputs!H2=Return_by_Friday", editing) == printed("""
+      hires[Sales, 2027-03]: 1 -> 5 (ret.xlsx)
+      salary[Junior]: 60000 -> 0 (ret.xlsx)
+      2 edits
+      """)
+  })
+}
