@@ -1,6 +1,8 @@
+import ./address { column_name }
 import ./compiler { compile }
 import ./copies { workbook_of }
 import ./replies { read_reply }
+import ./samples { ending_with, every_shape }
 
 // `hires` is in C5:D8, with Junior's rows above Senior's, and `bonus` is in C12.
 const plan = """
@@ -66,4 +68,18 @@ test "every reason to refuse is given at once" {
       + "new number: 4 in w0, 4 in w2",
     "hires[B, Senior, 2027-02] at Inputs!D8 has no number in w2",
   ]
+}
+
+test "no row or column that's inserted or deleted in a copy makes up an edit, or loses one" {
+  source = ending_with(each(every_shape.lines()))
+  (compiled, sent) = (compile(source), Sent.read(workbook_of(source)))
+  lines = List.filled_by(13, row => "row:Inputs!A{row + 1}")
+    + List.filled_by(5, column => "column:Inputs!{column_name(column)}1")
+
+  for step in lines.flat_map(line => ["+{line}", "-{line}"]) {
+    reply = read_reply(sent, "w", workbook_of(source, "Inputs!C9=99 {step}"))
+    edits = merge(compiled, sent, [reply]) catch _ { continue }
+    expect edits.map(change => change.number) == [number.of(99)]
+    expect compiled.layout.cell(compiled.model, edits[0].entry).local_name() == "C9"
+  }
 }

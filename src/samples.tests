@@ -21,3 +21,8 @@ pub const every_shape = """
   input g[grade, month] = 7
   input h[department, grade, month] = 8
   """
+
+// The first input is in Inputs!C5. The last starts at C9, and ends by D12.
+pub fn ending_with(input: Str) -> Text {
+  "departments A, B\ngrades G, H\nmonths 2027-01 .. 2027-02\ninput first = 1\n{input}"
+}
