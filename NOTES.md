@@ -59,7 +59,8 @@
 - These hold no number: TRUE, FALSE, text that's empty or looks like a number, a formula with no
   saved result, and a number outside a float's range.
 - An entry is no longer an input's if the input's dimensions have changed. That's only refused where
-  there's an edit, but an input cell with no number is always refused.
+  there's an edit, but an input cell with no number is always refused. So is an input that has no row
+  labels and is all empty, even if it was sent as 0.
 - Titles and headings are labels too. If a workbook's labels have moved, its inputs aren't read, but
   the other workbooks' refusals are still reported.
 - A bad file is reported before a mistake in MODEL, and that in place of any other refusal.

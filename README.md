@@ -55,10 +55,12 @@ spare cells are ignored. A number that's typed over a formula isn't collected, a
 where it stands, and other edits become rows at the end of their input. All other text stays as it
 is. NEW can't be one of the files that are read.
 
-It refuses, and writes nothing, in these cases. It reports all of the first four together.
+It refuses, and writes nothing, in these cases. It reports all of the first five together.
 - An entry has two different new numbers, from two workbooks or from a workbook and MODEL.
 - An edit is to an entry that's no longer an input's in MODEL.
 - An input cell holds no number, such as text or an error.
+- An input has no row labels, as with a single number, and all its cells in a copy are empty. That
+  can't be told from an inserted or deleted row, so type 0 if you mean it.
 - A label has moved, as after sorting or inserting rows.
 - MODEL has a mistake, or would with the edits. That includes needing a second row with the same
   heading, where a later row overrides the first and no list can hold the edit.

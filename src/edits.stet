@@ -58,8 +58,12 @@ pub fn merge(compiled: Compiled, sent: Sent, replies: [Reply]) -> List<Edit> {
   for index, field in sent.fields {
     entry = entries[index]
     for reply in replies {
-      if reply.change_to(index) is some(:no_number) {
-        reasons.push("{describe(compiled, field, entry)} has no number in {reply.name}")
+      match reply.change_to(index) {
+        some(:no_number) =>
+          reasons.push("{describe(compiled, field, entry)} has no number in {reply.name}")
+        some(:all_empty) if not follows_an_empty_cell(sent, reply, index) =>
+          reasons.push(all_empty(field, reply))
+        else => {}
       }
     }
 
@@ -131,6 +135,18 @@ pub proof fn order_is_ignored(sent: Number, current: Number?, offers: [Offer], s
 fn moved_label(reply: Reply) -> Text? {
   :moved(at, label) = reply.inputs else return none
   "the label `{label}` isn't at {at.full_name()} in {reply.name}; were rows sorted or inserted?"
+}
+
+// An empty input is only reported once, at its first cell.
+fn follows_an_empty_cell(sent: Sent, reply: Reply, field: Size) -> Bool {
+  field > 0
+    and sent.fields[field - 1].labels.input == sent.fields[field].labels.input
+    and reply.change_to(field - 1) is some(:all_empty)
+}
+
+fn all_empty(first: Field, reply: Reply) -> Text {
+  "`{first.labels.input}` at {first.at.full_name()} is all empty in {reply.name}; was a row inserted "
+    + "or deleted? If you mean zero, type 0"
 }
 
 fn clash(compiled: Compiled, field: Field, entry: Entry?, offers: [Offer]) -> Text {

@@ -46,7 +46,7 @@ test "numbers are written as the model now has them" {
 
 test "two different new numbers are refused, even if the model has one of them" {
   (later, start) = (plan.replace("10%", "11%"), "bonus at Inputs!C12 has different new numbers:")
-  expect merged(plan, ["Inputs!C12=0.2", "Inputs!C12=0.2", "Inputs!C12="])
+  expect merged(plan, ["Inputs!C12=0.2", "Inputs!C12=0.2", "Inputs!C12=0"])
     == ["{start} 20% in w0, 20% in w1, 0% in w2"]
   expect merged(later, ["Inputs!C12=0.2"]) == ["{start} 20% in w0, 11% in the model"]
   expect merged(later, ["Inputs!C12=0.11", "Inputs!C12=0.2"])
@@ -57,7 +57,7 @@ test "every reason to refuse is given at once" {
   typings: List<Str> = [
     "Inputs!C5=2 Inputs!D5=soon Inputs!C6=4 Inputs!C7=9",
     "Inputs!B5=B Inputs!C12=unread",
-    "Inputs!C5=3 Inputs!D5=later Inputs!C6=4 Inputs!D8=none",
+    "Inputs!C5=3 Inputs!D5=later Inputs!C6=4 Inputs!D8=none Inputs!C12=",
   ]
   expect merged(plan.replace("A, B", "A, B(East, West)"), typings) == [
     "the label `A` isn't at Inputs!B5 in w1; were rows sorted or inserted?",
@@ -67,6 +67,8 @@ test "every reason to refuse is given at once" {
     "hires[B, Junior, 2027-01] at Inputs!C6 is no longer an input's entry in the model, but has a "
       + "new number: 4 in w0, 4 in w2",
     "hires[B, Senior, 2027-02] at Inputs!D8 has no number in w2",
+    "`bonus` at Inputs!C12 is all empty in w2; was a row inserted or deleted? If you mean zero, "
+      + "type 0",
   ]
 }
 

@@ -329,7 +329,7 @@ test "collect refuses an edit that the model has changed, or no longer has" with
 
 test "collect warns of a number that's typed over a formula, and goes on" with scenarios {
   with_copies(() => {
-    write_file("a.xlsx", workbook_of(plan, "Results!C5=9 Inputs!C20="))
+    write_file("a.xlsx", workbook_of(plan, "Results!C5=9 Inputs!C20=0"))
     expect run_command("collect sent.hc a.xlsx --sent sent.xlsx") == CommandResult {
       stdout: "bonus: 10% -> 0% (a.xlsx)\n1 edit\n",
       stderr: "headcount: warning: the number at Results!C5 in a.xlsx was typed over a formula, "
@@ -360,7 +360,7 @@ test "collect needs a model without mistakes, and workbooks that it can read" wi
 
 test "a refusal names every workbook, however many there are" with scenarios {
   with_copies(() => {
-    write_file("a.xlsx", workbook_of(plan, "Inputs!C20="))
+    write_file("a.xlsx", workbook_of(plan, "Inputs!C20=0"))
     outcome = run_command("collect sent.hc {"apps.xlsx ".repeat(60)}a.xlsx --sent sent.xlsx")
     expect outcome.stderr.ends_with("{"12.5% in apps.xlsx, ".repeat(60)}0% in a.xlsx\n")
   })

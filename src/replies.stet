@@ -4,9 +4,11 @@ import ./damage { damage }
 import ./model { Role }
 import ./number { Number }
 import ./saved { Grid, Saved }
-import ./sent { Sent }
+import ./sent { Field, Sent }
 
-pub type Change = number(Number) | no_number
+// `all_empty` is for each cell of an input that has no row labels and nothing in its cells. Its row
+// may have moved, and there's no label to show that.
+pub type Change = number(Number) | no_number | all_empty
 
 // Changes are found by their position in the sent fields. Once a label has moved, there's no
 // telling which entry a cell belongs to.
@@ -30,12 +32,21 @@ pub fn read_reply(sent: Sent, name: Str, bytes: [u8]) -> Reply {
   Reply { name, inputs: compare(sent, saved.inputs()), overwritten }
 }
 
+spec fn is_all_empty(sent: Sent, grid: Grid, field: Field) -> Bool {
+  field.labels.down.is_empty() and every other in sent.fields {
+    if other.labels.input == field.labels.input { grid.cell(other.at).value is :blank }
+  }
+}
+
 // An input cell has a change unless it holds the number that was sent.
-spec fn is_change(change: Change?, sent: Number, returned: Number?) -> Bool {
+spec fn is_change(change: Change?, sent: Sent, grid: Grid, field: Field) -> Bool {
+  if is_all_empty(sent, grid, field) { return change is some(:all_empty) }
+  returned = grid.cell(field.at).number()
   match change {
-    none => returned == sent
+    none => returned == field.number
     some(:no_number) => returned is none
-    some(:number(number)) => returned == number and number != sent
+    some(:number(number)) => returned == number and number != field.number
+    some(:all_empty) => false
   }
 }
 
@@ -43,24 +54,22 @@ fn compare(sent: Sent, grid: Grid) -> Inputs {
   claim (result is :changed(_)) == every label in sent.labels { grid.label(label.0) == label.1 }
 
   claim if result is :changed(changes) {
-    every index, field in sent.fields {
-      is_change(changes.get(index), field.number, grid.cell(field.at).number())
-    }
+    every index, field in sent.fields { is_change(changes.get(index), sent, grid, field) }
   }
 
   for (at, label) in sent.labels {
     if grid.label(at) != label { return :moved(at, label) }
   }
 
+  filled = filled_inputs(sent, grid)
   var changes = Map<Size, Change>()
   for index, field in sent.fields {
     invariant every done, _ in changes { done < index }
-    invariant every done in 0..index {
-      is_change(
-        changes.get(done),
-        sent.fields[done].number,
-        grid.cell(sent.fields[done].at).number(),
-      )
+    invariant every done in 0..index { is_change(changes.get(done), sent, grid, sent.fields[done]) }
+
+    if field.labels.down.is_empty() and not filled.has(field.labels.input) {
+      changes[index] = :all_empty
+      continue
     }
 
     match grid.cell(field.at).number() {
@@ -70,6 +79,22 @@ fn compare(sent: Sent, grid: Grid) -> Inputs {
   }
 
   :changed(changes)
+}
+
+// The names of the inputs that have something in any of their cells.
+fn filled_inputs(sent: Sent, grid: Grid) -> Set<Text> {
+  claim every name: Text {
+    result.has(name) == any field in sent.fields {
+      field.labels.input == name and grid.cell(field.at).value is not :blank
+    }
+  }
+
+  var names = Set<Text>()
+  for field in sent.fields {
+    if grid.cell(field.at).value is not :blank { names.add(field.labels.input) }
+  }
+
+  names
 }
 
 pub fn Reply.change_to(self, field: Size) -> read Change? {

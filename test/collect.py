@@ -147,17 +147,23 @@ def save_as_a_spreadsheet(path, cells, rng):
 
 
 def edit_copies(paths, cells, entries, sent, rng):
-    """Returns the new number that each copy gives each cell, in the order of the cells."""
-    offers = {at: {} for at in entries}
+    """Returns the new number that each copy gives each cell, in the order of the cells.
+
+    Also returns the copies that emptied all of an input with no row labels, by its first cell.
+    """
+    offers, emptied = {at: {} for at in entries}, {at: [] for at in entries}
     for path in paths:
         edited = {**cells, (rng.randint(1, 20), "G"): rng.choice(["a note", 7.0])}
         for at in rng.sample(list(entries), rng.randint(0, 1 + len(entries) // len(paths) ** 3 // 2)):
             edited[at] = rng.choice([None, 1.0, 0.025, -0.1 - 0.2, 1e5 / 3, rng.random() * 10.0 ** rng.randint(-9, 20)])
+        for at in entries:
             number = FIFTEEN_DIGITS.create_decimal(f"{edited[at] or 0:.17G}")
-            if number != sent[entries[at]]:
+            if all(edited[other] is None for other in cells if other[0] == at[0]):
+                emptied[at] += [path] if at[1] == "C" else []
+            elif number != sent[entries[at]]:
                 offers[at][path] = number
         save_as_a_spreadsheet(path, edited, rng)
-    return {at: numbers for at, numbers in offers.items() if numbers}
+    return offers, emptied
 
 
 def check(rng):
@@ -166,13 +172,16 @@ def check(rng):
     assert run("build", "sent.hc", "-o", "sent.xlsx").returncode == 0
     sent, (cells, entries) = model.values(), read_inputs("sent.xlsx")
     paths = [f"{i}.xlsx" for i in range(rng.randint(1, 3))]
-    offers = edit_copies(paths, cells, entries, sent, rng)
+    offers, emptied = edit_copies(paths, cells, entries, sent, rng)
     model.move_on()
     lines, current = model.save("model.hc"), model.values()
 
     refused, edits, printed = [], {}, ""
     for at, numbers in offers.items():
         entry = name, key = entries[at]
+        refused += [[f"`{name}` at Inputs!C{at[0]} ", path, "type 0"] for path in emptied[at]]
+        if not numbers:
+            continue
         if entry not in current or len({*numbers.values(), current[entry]} - {sent[entry]}) > 1:
             refused.append([f"{entry_name(*entry)} at Inputs!{at[1]}{at[0]} ", *numbers])
         elif (number := max(numbers.values())) != current[entry]:
