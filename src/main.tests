@@ -3,7 +3,7 @@ import server/scenarios {
   CommandResult, check_all_or_nothing, check_concurrent, read_file, read_file_bytes, run_command,
   start_command, write_file,
 }
-import ./copies { workbook_of }
+import ./copies { renamed, workbook_of }
 
 const model = """
   departments All(Web, Sales)
@@ -485,5 +485,27 @@ test "other emptied cells count as 0, and notes are ignored" with scenarios {
       salary[Junior]: 60000 -> 0 (ret.xlsx)
       2 edits
       """)
+  })
+}
+
+fn bad_sent(why: Str) -> CommandResult {
+  refused(2, "headcount: sent.xlsx: can't be read as a model's workbook: {why}")
+}
+
+test "collect refuses a SENT whose Inputs sheet has been renamed" with scenarios {
+  with_tool(() => {
+    (source, editing) = each((example, "Inputs!N14=5"), (two_teams, "Inputs!E6=5"))
+    name = each("Inputs 2027", "inputs")
+    sent = renamed(workbook_of(source), :input, name)
+    returned = renamed(workbook_of(source, editing), :input, each(name, "Inputs"))
+    expect collect_files(source, sent, returned) == bad_sent("it has no Inputs sheet")
+  })
+}
+
+test "a model that was sent with no inputs has no edits" with scenarios {
+  with_tool(() => {
+    source = "grades G\na = 2 * sum(below(1, 0), grade)"
+    sent = workbook_of(source)
+    expect collect_files(each(source, "input a = 1"), sent, sent) == printed("0 edits")
   })
 }
