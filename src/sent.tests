@@ -1,5 +1,5 @@
 import ./compiler { compile }
-import ./copies { workbook_of }
+import ./copies { renamed, workbook_of }
 import ./samples { every_shape, small }
 
 test "the labels of each input cell name its own entry, whatever the members are called" {
@@ -75,4 +75,20 @@ test "a workbook that isn't as it was built is refused" {
 test "a model with no inputs has just formulas" {
   sent = Sent.read(workbook_of("a = 1"))
   expect sent.fields.is_empty() and sent.formulas.map(at => at.full_name()) == ["Results!C5"]
+}
+
+// The input is read on Results, just on Workings, or nowhere.
+const readers: List<Str> = ["y = x", "y = sum(2 * x, grade)", "y = 1", ""]
+
+test "a workbook that had inputs is never taken for one that had none" {
+  source = "grades G, H\ninput x[grade] = 1\n{each(readers)}"
+  tidying = each("", "Inputs!A1=Mine", "Inputs!A3=Mine", "+row:Inputs!A1", "+column:Inputs!A1")
+  sent = renamed(workbook_of(source, tidying), :input, each("INPUTS", "Inputs ", "Old Results"))
+  expect Sent.read(sent) fails Damage { message: "it has no Inputs sheet" }
+}
+
+test "nor is one whose formulas are all that's left of its inputs" {
+  source = "grades G, H\ninput x[grade] = 1\n{each(readers[..2])}"
+  sent = workbook_of(source, each("-sheet:Inputs!A1", "Inputs!A1=Mine Inputs!A3=Mine"))
+  expect Sent.read(renamed(sent, :input, "Mine")) fails Damage { message: "it has no Inputs sheet" }
 }
