@@ -68,6 +68,9 @@
   format that's meant for over 4 GiB, isn't read.
 - SENT is refused with 2 if its blocks have moved, or have a cell with no number. Text just beside or
   below a block, with no numbers of its own, is a note.
+- A SENT with no Inputs sheet is refused with 2 if another sheet has that one's title or an input's,
+  or if a formula on Results or Workings reads any third sheet, even a deleted one. Otherwise it was
+  built with no inputs, whatever MODEL has now.
 - The warning is for a plain number in a cell where SENT has a formula, even if it's the same number.
   A formula that's changed, emptied or replaced by text gets none.
 - A returned workbook with no Inputs sheet is refused with 2.

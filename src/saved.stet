@@ -2,7 +2,7 @@
 import scan
 import ./address { Address, max_columns, max_rows }
 import ./cell_formula { parse_cell_on }
-import ./damage { damage }
+import ./damage { Damage, damage }
 import ./elements { Element, Elements }
 import ./model { Role }
 import ./number { Number }
@@ -12,7 +12,7 @@ import ./unpacking { unpack }
 // value, a date or a formula's missing result.
 pub type Value = blank | numeral(Text) | text(Text) | other
 
-pub data SavedCell { value: Value = :blank, has_formula: Bool = false }
+pub data SavedCell { value: Value = :blank, formula: Text? = none }
 
 // What the cell counts as, if it's an input.
 pub fn SavedCell.number(self) -> Number? {
@@ -23,10 +23,15 @@ pub fn SavedCell.number(self) -> Number? {
   }
 }
 
-pub fn SavedCell.is_typed_number(self) -> Bool { @value is :numeral(_) and not @has_formula }
+pub fn SavedCell.is_typed_number(self) -> Bool { @value is :numeral(_) and @formula is none }
 
-// `paths` says which file has each of our sheets. Any other sheets are ignored.
-pub type Saved { files: Map<Text, List<u8>>, paths: Map<Role, Text>, strings: List<Text> }
+// `paths` says which file has each of our sheets, and `other_paths` has those with any other name.
+pub type Saved {
+  files: Map<Text, List<u8>>,
+  paths: Map<Role, Text>,
+  other_paths: Set<Text>,
+  strings: List<Text>,
+}
 
 type Link { id: Text?, kind: Text, path: Text }
 
@@ -36,13 +41,13 @@ pub fn Saved.open(bytes: [u8]) -> Saved {
   book = top_links.first_where(link => link.kind.ends_with("/officeDocument"))
     else fail damage("it holds no workbook")
   links = links_from(files, book.path)
-  paths = sheet_paths(file_at(files, book.path), links)
+  (paths, other_paths) = sheet_paths(file_at(files, book.path), links)
   strings: List<Text> = match links.first_where(link => link.kind.ends_with("/sharedStrings")) {
     some(link) => read_shared_strings(file_at(files, link.path))
     none => []
   }
 
-  Saved { files, paths, strings }
+  Saved { files, paths, other_paths, strings }
 }
 
 pub fn Saved.has(self, sheet: Role) -> Bool { @paths.has(sheet) }
@@ -81,12 +86,16 @@ fn resolved(from: Str, target: Str) -> Text {
   names.join("/").lower_ascii()
 }
 
-fn sheet_paths(book: [u8], links: [Link]) -> Map<Role, Text> {
-  var input = Elements.new(book), paths = Map<Role, Text>()
+fn sheet_paths(book: [u8], links: [Link]) -> (Map<Role, Text>, Set<Text>) {
+  var input = Elements.new(book), paths = Map<Role, Text>(), other_ids = Set<Text?>()
   root = input.root()
   while input.next_in(root) is some(section) {
     while section.name == "sheets" and input.next_in(section) is some(listed) {
-      sheet = Role.all.first_where(role => listed.attribute("name") == role.sheet) else continue
+      sheet = Role.all.first_where(role => listed.attribute("name") == role.sheet) else {
+        other_ids.add(listed.attribute("id"))
+        continue
+      }
+
       if paths.has(sheet) { fail damage("it has two {sheet.sheet} sheets") }
       link = links.first_where(link => link.id == listed.attribute("id"))
         else fail damage("its {sheet.sheet} sheet is missing")
@@ -94,7 +103,7 @@ fn sheet_paths(book: [u8], links: [Link]) -> Map<Role, Text> {
     }
   }
 
-  paths
+  (paths, Set.of(links.filter(link => other_ids.has(link.id)).map(link => link.path)))
 }
 
 fn read_shared_strings(file: [u8]) -> List<Text> {
@@ -139,7 +148,22 @@ fn decoded(coded: Str) -> Text {
 
 // Visits nothing if the workbook has no such sheet.
 pub fn Saved.each_cell<E>(self, sheet: Role, visit: fn(Address, SavedCell) fails E) {
-  path = @paths.get(sheet) else return
+  @each_cell_in(@paths.get(sheet) else return, sheet, visit)
+}
+
+// Whether a sheet with another name has such text. Those sheets don't have to be readable.
+pub fn Saved.has_text_elsewhere(self, is_wanted: fn(Str) -> Bool) -> Bool {
+  var is_found = false
+  for path in @other_paths {
+    @each_cell_in(path, :input, (_, cell) => {
+      if cell.value is :text(text) and is_wanted(text) { is_found = true }
+    }) catch Damage(_) {}
+  }
+
+  is_found
+}
+
+fn Saved.each_cell_in<E>(self, path: Str, sheet: Role, visit: fn(Address, SavedCell) fails E) {
   var input = Elements.new(file_at(@files, path)), row_number = 0
   root = input.root()
   while input.next_in(root) is some(section) {
@@ -166,20 +190,20 @@ fn place(sheet: Role, name: Str) -> Address {
 }
 
 fn read_cell(edit input: Elements, cell: Element, strings: [Text]) -> SavedCell {
-  var stored = "", inline: Text? = none, has_formula = false
+  var stored = "", inline: Text? = none, formula: Text? = none
   while input.next_in(cell) is some(part) {
     match part.name {
-      "f" => has_formula = true
+      "f" => formula = input.text_in(part)
       "v" => stored = input.text_in(part)
       "is" => inline = read_string(edit input, part)
       else => {}
     }
   }
 
-  if inline is some(text) { return SavedCell { value: :text(text), has_formula } }
+  if inline is some(text) { return SavedCell { value: :text(text), formula } }
   value: Value = match cell.attribute("t") else "n" {
     "str" => :text(decoded(stored))
-    "n" | "s" | "inlineStr" if stored.is_blank() => if has_formula { :other } else { :blank }
+    "n" | "s" | "inlineStr" if stored.is_blank() => if formula is none { :blank } else { :other }
     "n" => :numeral(stored.trim())
     "s" => {
       index = stored.trim().to_int() else fail damage("a shared string is missing")
@@ -188,7 +212,7 @@ fn read_cell(edit input: Elements, cell: Element, strings: [Text]) -> SavedCell 
     else => :other
   }
 
-  SavedCell { value, has_formula }
+  SavedCell { value, formula }
 }
 
 // The Inputs sheet, for looking cells up. A note may be anywhere, so it isn't a list of rows.

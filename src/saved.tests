@@ -10,7 +10,7 @@ const strings = """
   <si><r><rPr><b/></rPr><t>Ap</t></r><r><t>ps </t></r><rPh><t>aps</t></rPh></si></sst>
   """
 
-// The first sheet has been added, and is never read.
+// The first sheet has been added, and can't be read.
 fn workbook_with(rows: Str) -> List<u8> {
   var archive = Archive.new()
   archive.add("_rels/.rels", "<r>{link("a", "officeDocument", "xl/book.xml")}</r>")
@@ -94,4 +94,9 @@ test "another kind of archive is refused" {
   var archive = Archive.new()
   archive.add("a.txt", "a")
   expect Saved.open(archive.finish()) fails Damage { message: "_rels/.rels is missing" }
+}
+
+test "a search of added sheets passes over our own, and any that can't be read" {
+  saved = Saved.open(workbook_with(`<row><c t="s"><v>0</v></c></row>`))
+  expect not saved.has_text_elsewhere(_ => true)
 }

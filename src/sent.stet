@@ -28,7 +28,7 @@ pub type Sent {
 pub fn Sent.read(bytes: [u8]) -> Sent {
   saved = Saved.open(bytes)
   sheets = Role.all.filter(sheet => saved.has(sheet))
-  if sheets.is_empty() { fail damage("it has no Inputs sheet") }
+  if sheets.is_empty() or has_lost_its_inputs(saved) { fail damage("it has no Inputs sheet") }
 
   var sent = Sent {}
   for sheet in sheets {
@@ -42,6 +42,29 @@ pub fn Sent.read(bytes: [u8]) -> Sent {
   sent
 }
 
+// A model with no inputs has no Inputs sheet either, so this looks for signs that there was one.
+fn has_lost_its_inputs(saved: Saved) -> Bool {
+  if saved.has(:input) { return false }
+
+  var is_lost = saved.has_text_elsewhere(is_title_on_inputs)
+  for sheet in [Role.result, Role.step] {
+    saved.each_cell(sheet, (_, cell) => {
+      if cell.formula is some(formula) and reads_another_sheet(formula) { is_lost = true }
+    })
+  }
+
+  is_lost
+}
+
+fn is_title_on_inputs(text: Str) -> Bool {
+  text == sheet_title(:input) or (name_in_title(text) is some(name) and spell_name(name) == name)
+}
+
+// A reference to a deleted sheet becomes `#REF!`, which counts too.
+fn reads_another_sheet(formula: Str) -> Bool {
+  formula.count("!") > formula.count("{Role.result.sheet}!") + formula.count("{Role.step.sheet}!")
+}
+
 fn not_as_built(at: Address) -> Damage { damage("{at.full_name()} isn't as `build` writes it") }
 
 fn on_inputs(row: Size, column: Size) -> Address { Address { sheet: :input, row, column } }
@@ -51,7 +74,7 @@ fn Sent.read_formulas(edit self, saved: Saved, sheet: Role) {
   var has_title = false
   saved.each_cell(sheet, (at, cell) => {
     if at == corner { has_title = cell.value == :text(sheet_title(sheet)) }
-    if cell.has_formula { @formulas.add(at) }
+    if cell.formula is not none { @formulas.add(at) }
   })
 
   if not has_title { fail not_as_built(corner) }
@@ -75,10 +98,15 @@ fn Sent.read_inputs(edit self, grid: Grid) {
   }
 }
 
-// Reads a title such as "hires (line 7)". A grade could have that name, but has a number beside it.
+// A grade could be named like a title, but has a number beside it.
 fn input_titled(grid: Grid, at: Address) -> Str? {
   if at.column != 0 or has_number(grid, at.row, label_columns) { return none }
-  (name, rest) = (try grid.label(at)).cut_text(" (line ")
+  name_in_title(try grid.label(at))
+}
+
+// Reads a title such as "hires (line 7)".
+fn name_in_title(title: Str) -> Str? {
+  (name, rest) = title.cut_text(" (line ")
   _ = try (try (try rest).strip_suffix(")")).to_u64()
   name
 }

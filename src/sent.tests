@@ -92,3 +92,8 @@ test "nor is one whose formulas are all that's left of its inputs" {
   sent = workbook_of(source, each("-sheet:Inputs!A1", "Inputs!A1=Mine Inputs!A3=Mine"))
   expect Sent.read(renamed(sent, :input, "Mine")) fails Damage { message: "it has no Inputs sheet" }
 }
+
+test "an added sheet of notes and numbers isn't taken for a lost Inputs sheet" {
+  with_notes = workbook_of("a = 1", "Inputs!A1=Notes Inputs!A3=a_=_1_(line_1) Inputs!C5=7")
+  expect Sent.read(renamed(with_notes, :input, "Notes")) == Sent.read(workbook_of("a = 1"))
+}
