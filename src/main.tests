@@ -509,3 +509,20 @@ test "a model that was sent with no inputs has no edits" with scenarios {
     expect collect_files(each(source, "input a = 1"), sent, sent) == printed("0 edits")
   })
 }
+
+const three_teams = "departments A, B, C\ninput x[department] = 1, 2, 3"
+
+test "collect refuses a SENT with anything but a plain number in an input cell" with scenarios {
+  with_tool(() => {
+    (source, cell, typed, editing) = each(
+      (example, "Inputs!N13", "tbd", "Inputs!N14=5"),
+      (example, "Inputs!N13", "=0", "Inputs!N14=5"),
+      (example, "Inputs!N13", "", "Inputs!N14=5"),
+      (example, "Inputs!E41", "tbd", "Inputs!E41=160000"),
+      (three_teams, "Inputs!C7", "tbd", "Inputs!C7=9"),
+      (two_teams, "Inputs!E5", "tbd", "Inputs!E5=1 Inputs!E6=5"),
+    )
+    expect collect_after(source, "{cell}={typed}", editing)
+      == bad_sent("{cell} is labeled as an input, but has no plain number")
+  })
+}
