@@ -1,6 +1,6 @@
 import ./compiler { compile }
 import ./copies { renamed, workbook_of }
-import ./samples { every_shape, small }
+import ./samples { ending_with, every_shape, small }
 
 test "the labels of each input cell name its own entry, whatever the members are called" {
   departments = each("A", `All(department, "R&D _x0041_", " a (line 4)", "2027-03")`)
@@ -96,4 +96,16 @@ test "nor is one whose formulas are all that's left of its inputs" {
 test "an added sheet of notes and numbers isn't taken for a lost Inputs sheet" {
   with_notes = workbook_of("a = 1", "Inputs!A1=Notes Inputs!A3=a_=_1_(line_1) Inputs!C5=7")
   expect Sent.read(renamed(with_notes, :input, "Notes")) == Sent.read(workbook_of("a = 1"))
+}
+
+test "every input cell that was built has to hold a plain number" {
+  source = ending_with(each(every_shape.lines()))
+  compiled = compile(source)
+  for at in compiled.layout.cells(compiled.model) {
+    message = "{at.full_name()} is labeled as an input, but has no plain number"
+    for typed in ["", "tbd", "=0"] {
+      sent = workbook_of(source, "{at.full_name()}={typed}")
+      expect Sent.read(sent) fails Damage { message: message }
+    }
+  }
 }
