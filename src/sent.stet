@@ -149,7 +149,7 @@ fn Sent.read_block(edit self, grid: Grid, input: Str, title_row: Size) -> Size {
     if not rows.add(down) { fail not_as_built(on_inputs(row, label_columns)) }
     for offset, heading in across {
       at = on_inputs(row, label_columns + offset)
-      number = grid.cell(at).number() else fail not_as_built(at)
+      number = plain_number(grid, at)
       @fields.push(Field { at, labels: Labels { input, down, across: heading }, number })
     }
   }
@@ -157,26 +157,24 @@ fn Sent.read_block(edit self, grid: Grid, input: Str, title_row: Size) -> Size {
   end_row
 }
 
-// A block ends with the last of its labels that has a number. Any text beyond that is a note.
-fn find_end_row(grid: Grid, first_row: Size, axes: [Axis]) -> Size {
-  var end = first_row + 1, row = end
-  column = label_column(axes.last() else return end)
-  while grid.label(on_inputs(row, column)) is not none
-      and input_titled(grid, on_inputs(row, 0)) is none {
-    if has_number(grid, row, label_columns) { end = row + 1 }
-    row += 1
-  }
+fn plain_number(grid: Grid, at: Address) -> Number {
+  cell = grid.cell(at)
+  if cell.is_typed_number() and cell.number() is some(number) { return number }
+  fail damage("{at.full_name()} is labeled as an input, but has no plain number")
+}
 
+// A block runs as far as its labels do. A note that continues them can't be told from a label whose
+// numbers have been removed.
+fn find_end_row(grid: Grid, first_row: Size, axes: [Axis]) -> Size {
+  var end = first_row + 1
+  column = label_column(axes.last() else return end)
+  while grid.label(on_inputs(end, column)) is not none { end += 1 }
   end
 }
 
 fn find_end_column(grid: Grid, first_row: Size) -> Size {
-  var end = label_columns + 1, column = end
-  while grid.label(on_inputs(first_row - 1, column)) is not none {
-    if has_number(grid, first_row, column) { end = column + 1 }
-    column += 1
-  }
-
+  var end = label_columns + 1
+  while grid.label(on_inputs(first_row - 1, end)) is not none { end += 1 }
   end
 }
 

@@ -53,8 +53,14 @@ test "an entry is found in a later model only if that has the same one" {
 
 test "notes beside the blocks are neither labels nor fields" {
   notes =
-    "Inputs!F4=why Inputs!F5=because Inputs!B8=total Inputs!A12=see Inputs!H2=7 Inputs!A17=end"
+    "Inputs!G4=why Inputs!F5=because Inputs!C8=total Inputs!A12=see Inputs!H2=7 Inputs!A17=end"
   expect Sent.read(workbook_of(small, notes)) == Sent.read(workbook_of(small))
+}
+
+test "a note that continues a block's labels is refused, as is one among its numbers" {
+  (note, cell) = each(("F4", "F5"), ("B8", "C8"), ("D6", "D6"))
+  message = "Inputs!{cell} is labeled as an input, but has no plain number"
+  expect Sent.read(workbook_of(small, "Inputs!{note}=why")) fails Damage { message: message }
 }
 
 test "a workbook that isn't as it was built is refused" {
@@ -66,7 +72,6 @@ test "a workbook that isn't as it was built is refused" {
     ("Inputs!B6=", "Inputs!A7"),
     ("Inputs!B6=Web", "Inputs!C6"),
     ("Inputs!D4=Junior", "Inputs!D4"),
-    ("Inputs!D6=soon", "Inputs!D6"),
   )
   message = "{cell} isn't as `build` writes it"
   expect Sent.read(workbook_of(small, typing)) fails Damage { message: message }
