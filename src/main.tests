@@ -526,3 +526,19 @@ test "collect refuses a SENT with anything but a plain number in an input cell" 
       == bad_sent("{cell} is labeled as an input, but has no plain number")
   })
 }
+
+test "collect refuses a SENT whose blocks have been tidied" with scenarios {
+  with_tool(() => {
+    (stray, changed) = ("has a number, but isn't labeled as an input", "isn't as `build` writes it")
+    (source, tidying, editing, cell, why) = each(
+      (example, "+column:Inputs!I1", "Inputs!D14=3 Inputs!O14=5 Inputs!J35=0.1", "J13", stray),
+      (example, "Inputs!I12=46569", "Inputs!N14=5", "I12", stray),  // A date is saved as a number.
+      (example, "Inputs!A39=Annual_salary", "Inputs!D41=115000", "A39", changed),
+      (three_teams, "+row:Inputs!A6", "Inputs!C8=9", "C7", stray),
+      (three_teams, "Inputs!B4=Team", "Inputs!C7=9", "B4", changed),
+      (two_teams, "+column:Inputs!E1", "Inputs!C5=3 Inputs!F6=5", "F5", stray),
+      (two_teams, "Inputs!A8=Annual_salary", "Inputs!E6=5 Inputs!D10=108000", "A8", changed),
+    )
+    expect collect_after(source, tidying, editing) == bad_sent("Inputs!{cell} {why}")
+  })
+}
