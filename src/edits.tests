@@ -85,3 +85,46 @@ test "no row or column that's inserted or deleted in a copy makes up an edit, or
     expect compiled.layout.cell(compiled.model, edits[0].entry).local_name() == "C9"
   }
 }
+
+table Tidying   | step: Str {
+  insert_row    | "+row:CELL"
+  delete_row    | "-row:CELL"
+  insert_column | "+column:CELL"
+  delete_column | "-column:CELL"
+  empty         | "CELL="
+  text          | "CELL=Mine"
+  date          | "CELL=46569"
+  formula       | "CELL==0"
+}
+
+type Shape = Size where it < 8
+type Row = Size where it < 14
+type Column = Size where it < 6
+type Tidyings = List<(Tidying, Row, Column)> where it.size <= 3
+
+test "however SENT is tidied, an edit is refused or goes to its own entry" (
+  shape: Shape,
+  tidyings: Tidyings,
+  choice: u8,
+) {
+  source = ending_with(every_shape.lines()[shape])
+  compiled = compile(source)
+  cells = compiled.layout.cells(compiled.model)
+  edited = cells[choice % cells.size]
+  steps = tidyings
+    .map(((tidying, row, column)) => {
+      tidying.step.replace("CELL", "Inputs!{column_name(column)}{row + 1}")
+    })
+    .join(" ")
+
+  // The edit is typed first, so that it moves with its cell, or goes if that does.
+  (tidied, returned) =
+    (workbook_of(source, steps), workbook_of(source, "{edited.full_name()}=99 {steps}"))
+  if not returned.contains("<v>99</v>") { return }
+
+  sent = Sent.read(tidied) catch _ { return }
+  reply = read_reply(sent, "w", returned)
+  edits = merge(compiled, sent, [reply]) catch _ { return }
+  expect edits.map(change => change.number) == [number.of(99)]
+  expect compiled.layout.cell(compiled.model, edits[0].entry) == edited
+}

@@ -81,6 +81,15 @@ fn Sent.read_formulas(edit self, saved: Saved, sheet: Role) {
 }
 
 fn Sent.read_inputs(edit self, grid: Grid) {
+  // No number is passed over, since a head's edit to it would be lost.
+  claim if succeeds {
+    every at: Address {
+      if grid.cell(at).is_typed_number() {
+        any field in @fields { field.at == at }
+      }
+    }
+  }
+
   corner = on_inputs(0, 0)
   if @read_label(grid, corner) != sheet_title(:input) { fail not_as_built(corner) }
 
