@@ -66,8 +66,6 @@
 - A bad file is reported before a mistake in MODEL, and that in place of any other refusal.
 - A workbook is damaged if any file in it fails its checksum. One with a password, or in the Zip64
   format that's meant for over 4 GiB, isn't read.
-- SENT is refused with 2 if its blocks have moved, or have a cell with no plain number. Text just
-  after a block's last heading, or just below its last row label, is taken for one more label.
 - A SENT with no Inputs sheet is refused with 2 if another sheet has that one's title or an input's,
   or if a formula on Results or Workings reads any third sheet, even a deleted one. Otherwise it was
   built with no inputs, whatever MODEL has now.

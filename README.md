@@ -65,6 +65,15 @@ It refuses, and writes nothing, in these cases. It reports all of the first five
 - MODEL has a mistake, or would with the edits. That includes needing a second row with the same
   heading, where a later row overrides the first and no list can hold the edit.
 
+**SENT's blocks have to stay as they were built.** It's refused with 2 if its Inputs sheet has been
+renamed, a block there has been moved or split, or an input cell holds anything but a plain number.
+You can save it again, and add sheets and notes, by one rule:
+
+> A note on Inputs can't be a plain number, or continue a block's labels: to the left of its headings,
+> just after the last of them, or just below its last row label.
+
+Such a note can't be told from a damaged block, so it's refused too, with a cell to look at.
+
 ## The language
 A statement starts at the left margin and goes on over indented lines. Statements come in any order,
 and `#` starts a comment. Put a department or a grade in quotes if it isn't one word.

@@ -94,23 +94,41 @@ fn Sent.read_inputs(edit self, grid: Grid) {
   if @read_label(grid, corner) != sheet_title(:input) { fail not_as_built(corner) }
 
   var next = on_inputs(first_block_row, 0), names = Set<Text>()
-  while input_titled(grid, next) is some(name) {
+  while grid.label(next) is some(title) and name_in_title(title) is some(name) {
     if names.has(name) { fail not_as_built(next) }
     names.add(name)
     next.row = @read_block(grid, name, next.row) + gap_rows
   }
 
-  // If a block were passed over, its edits would be lost.
+  // A block would be passed over if its title were reworded, or had moved.
   if names.is_empty()
-      or grid.cells.count((at, _) => input_titled(grid, at) is not none) > names.size {
+      or has_number(grid, next.row + label_rows, label_columns)
+      or grid.cells.count((at, _) => starts_a_block(grid, at)) > names.size {
     fail not_as_built(next)
+  }
+
+  if @stray_numbers(grid).first() is some(at) {
+    fail damage("{at.full_name()} has a number, but isn't labeled as an input")
   }
 }
 
-// A grade could be named like a title, but has a number beside it.
-fn input_titled(grid: Grid, at: Address) -> Str? {
-  if at.column != 0 or has_number(grid, at.row, label_columns) { return none }
-  name_in_title(try grid.label(at))
+// The plain numbers on an Inputs sheet that aren't in any input's cell.
+pub fn Sent.stray_numbers(self, grid: Grid) -> List<Address> {
+  claim every at: Address {
+    result.has(at)
+      == (grid.cell(at).is_typed_number() and every field in @fields { field.at != at })
+  }
+
+  input_cells = Set.of(@fields.map(field => field.at))
+  grid.cells.keys().filter(at => not input_cells.has(at) and grid.cell(at).is_typed_number())
+}
+
+// A grade or a note could read like a title, but has no headings below it.
+fn starts_a_block(grid: Grid, at: Address) -> Bool {
+  at.column == 0
+    and grid.label(at) is some(title)
+    and name_in_title(title) is not none
+    and grid.label(on_inputs(at.row + 1, label_columns)) is not none
 }
 
 // Reads a title such as "hires (line 7)".
@@ -134,10 +152,7 @@ fn Sent.read_label(edit self, grid: Grid, at: Address) -> Text {
 fn Sent.read_block(edit self, grid: Grid, input: Str, title_row: Size) -> Size {
   first_row = title_row + label_rows
   heading_row = first_row - 1
-  axes = [Axis.grade, Axis.department].filter(axis => {
-    grid.label(on_inputs(heading_row, label_column(axis))) == axis.name
-  })
-
+  axes = find_axes(grid, heading_row)
   (end_row, end_column) = (find_end_row(grid, first_row, axes), find_end_column(grid, first_row))
   _ = @read_label(grid, on_inputs(title_row, 0))
   for axis in axes {
@@ -164,6 +179,16 @@ fn Sent.read_block(edit self, grid: Grid, input: Str, title_row: Size) -> Size {
   }
 
   end_row
+}
+
+// Any other text to the left of the headings may be an axis's name that has been reworded.
+fn find_axes(grid: Grid, heading_row: Size) -> List<Axis> {
+  [Axis.grade, Axis.department].filter(axis => {
+    at = on_inputs(heading_row, label_column(axis))
+    heading = grid.label(at) else return false
+    if heading != axis.name { fail not_as_built(at) }
+    true
+  })
 }
 
 fn plain_number(grid: Grid, at: Address) -> Number {

@@ -53,8 +53,14 @@ test "an entry is found in a later model only if that has the same one" {
 
 test "notes beside the blocks are neither labels nor fields" {
   notes =
-    "Inputs!G4=why Inputs!F5=because Inputs!C8=total Inputs!A12=see Inputs!H2=7 Inputs!A17=end"
-  expect Sent.read(workbook_of(small, notes)) == Sent.read(workbook_of(small))
+    "Inputs!G4=why Inputs!F5=because Inputs!C8=total Inputs!A12=see Inputs!H2==7 Inputs!A17=end"
+  expect Sent.read(workbook_of(small, each(notes, "Inputs!A30=see_hires_(line_6)")))
+    == Sent.read(workbook_of(small))
+}
+
+test "a note that's a plain number is refused" {
+  message = "Inputs!H2 has a number, but isn't labeled as an input"
+  expect Sent.read(workbook_of(small, "Inputs!H2=7")) fails Damage { message: message }
 }
 
 test "a note that continues a block's labels is refused, as is one among its numbers" {
@@ -69,6 +75,8 @@ test "a workbook that isn't as it was built is refused" {
     ("Results!A1=Mine", "Results!A1"),
     ("Inputs!A3=", "Inputs!A3"),
     ("Inputs!A9=", "Inputs!A9"),
+    ("+row:Inputs!A13 Inputs!C16= Inputs!D16= Inputs!E16=", "Inputs!A13"),
+    ("Inputs!B10=Team", "Inputs!B10"),
     ("Inputs!B6=", "Inputs!A7"),
     ("Inputs!B6=Web", "Inputs!C6"),
     ("Inputs!D4=Junior", "Inputs!D4"),
