@@ -4,6 +4,7 @@ import server/scenarios {
   start_command, write_file,
 }
 import ./copies { renamed, workbook_of }
+import ./model as models { Role }
 
 const model = """
   departments All(Web, Sales)
@@ -540,5 +541,37 @@ test "collect refuses a SENT whose blocks have been tidied" with scenarios {
       (two_teams, "Inputs!A8=Annual_salary", "Inputs!E6=5 Inputs!D10=108000", "A8", changed),
     )
     expect collect_after(source, tidying, editing) == bad_sent("Inputs!{cell} {why}")
+  })
+}
+
+test "collect warns of each number that isn't in an input cell, and goes on" with scenarios {
+  with_tool(() => {
+    two_rows = "+row:Results!A1 +row:Results!A1"
+    one_edit = "hires[Apps, 2027-01]: 1 -> 3 (ret.xlsx)\n1 edit"
+    (source, editing, cells, listed) = each(
+      (example, "{two_rows} Results!E85=30", "Results!E85", "0 edits"),
+      (example, "Inputs!B10=Data Inputs!C10=4 Inputs!D10=2", "Inputs!C10 Inputs!D10", "0 edits"),
+      (two_teams, "Inputs!C5=3 {two_rows} Results!D7=30", "Results!D7", one_edit),
+      (two_teams, "Inputs!B7=Data Inputs!C7=4", "Inputs!C7", "0 edits"),
+    )
+    warnings = cells.words().map(cell => {
+      "headcount: warning: the number at {cell} in ret.xlsx is outside the input cells, and isn't "
+        + "collected\n"
+    })
+
+    expect collect_after(source, "", editing)
+      == CommandResult { stdout: "{listed}\n", stderr: warnings.join("") }
+  })
+}
+
+test "collect warns of a copy that lacks a sheet of formulas, and goes on" with scenarios {
+  with_tool(() => {
+    sheet = each(Role.result, Role.step)
+    sent = workbook_of(model)
+    returned = each(renamed(sent, sheet, "Mine"), workbook_of(model, "-sheet:{sheet.sheet}!A1"))
+    expect collect_files(model, sent, returned) == CommandResult {
+      stdout: "0 edits\n",
+      stderr: "headcount: warning: ret.xlsx has no {sheet.sheet} sheet to check for typed numbers\n",
+    }
   })
 }
