@@ -3,6 +3,7 @@ import server/scenarios {
   CommandResult, check_all_or_nothing, check_concurrent, read_file, read_file_bytes, run_command,
   start_command, write_file,
 }
+import ./address { Address }
 import ./copies { renamed, workbook_of }
 import ./model as models { Role }
 
@@ -572,6 +573,39 @@ test "collect warns of a copy that lacks a sheet of formulas, and goes on" with 
     expect collect_files(model, sent, returned) == CommandResult {
       stdout: "0 edits\n",
       stderr: "headcount: warning: ret.xlsx has no {sheet.sheet} sheet to check for typed numbers\n",
+    }
+  })
+}
+
+type Row = Size where it < 14
+type Column = Size where it < 6
+type Upset = nothing | row_inserted(Row) | row_deleted(Row) | renamed_in_copy | renamed_in_both
+
+test "a number that a head types anywhere is collected, warned of or refused" (
+  sheet: Role,
+  row: Row,
+  column: Column,
+  upset: Upset,
+) with scenarios {
+  cell = Address { sheet, row, column }.full_name()
+  (built, typed) = (workbook_of(model), "{cell}=99")
+  (sent, returned) = match upset {
+    :nothing => (built, workbook_of(model, typed))
+    :row_inserted(at) => (built, workbook_of(model, "+row:{sheet.sheet}!A{at + 1} {typed}"))
+    :row_deleted(at) => (built, workbook_of(model, "-row:{sheet.sheet}!A{at + 1} {typed}"))
+    :renamed_in_copy => (built, renamed(workbook_of(model, typed), sheet, "Mine"))
+    :renamed_in_both =>
+      (renamed(built, sheet, "Mine"), renamed(workbook_of(model, typed), sheet, "Mine"))
+  }
+
+  with_tool(() => {
+    outcome = collect_files(model, sent, returned)
+    if outcome.exit_code != 0 {
+      expect sheet is :input and outcome.exit_code <= 2 and outcome.stdout == ""
+    } else {
+      expect outcome.stdout.contains("-> 99")
+        or outcome.stderr.contains("{cell} in ret.xlsx")
+        or outcome.stderr.contains("ret.xlsx has no {sheet.sheet} sheet")
     }
   })
 }
