@@ -23,6 +23,9 @@
 8. No edit is lost silently, and the order of the returned workbooks never changes the new model.
 9. The order of a `sum`'s list never changes the total.
 10. A model that built before a `sum` could list departments still gives the same workbook.
+11. A plain number that a head changes or adds on Inputs, Results or Workings is collected, already in
+    the model, warned of or refused.
+12. A refusal writes nothing, and prints nothing on standard output.
 
 ## Other rules
 - An input with dimensions has a cell for each entry, even if one number fills them all. Every entry
@@ -69,9 +72,11 @@
 - A SENT with no Inputs sheet is refused with 2 if another sheet has that one's title or an input's,
   or if a formula on Results or Workings reads any third sheet, even a deleted one. Otherwise it was
   built with no inputs, whatever MODEL has now.
-- The warning is for a plain number in a cell where SENT has a formula, even if it's the same number.
-  A formula that's changed, emptied or replaced by text gets none.
-- A returned workbook with no Inputs sheet is refused with 2.
+- A plain number over a formula gets its warning even if it's the same number. A formula that's
+  emptied or replaced by text gets none. Nor do the numbers on an Inputs sheet whose labels have moved.
+- If SENT's own Results or Workings has been renamed, it's known by its title, and each copy is warned
+  of for lacking it.
+- A returned workbook that lacks SENT's Inputs sheet is refused with 2.
 - A default stays a default, even if later rows leave it one entry. In
   `salary[grade] = 50; Senior: 90`, an edit to Junior becomes a new row.
 - In NEW, numbers are written as `show` writes them, so `60_000` may become `65000`. A space goes

@@ -48,8 +48,12 @@ whose number differs from SENT's, with the copies that changed it:
 
 A cell belongs to the entry that its labels name, so you can go on changing MODEL meanwhile. Your
 changes stay, and an edit that MODEL already has is skipped. Numbers are rounded to 15 significant
-digits, a formula counts as its saved result, and an emptied cell as 0. Added sheets and notes in
-spare cells are ignored. A number that's typed over a formula isn't collected, and gets a warning.
+digits, a formula counts as its saved result, and an emptied cell as 0. Added sheets and text in
+spare cells are ignored.
+
+A plain number on a copy's Inputs, Results or Workings that isn't in an input cell, such as one for an
+added team or over a formula, isn't collected. Each gets a warning on standard error, and so does a
+copy that lacks SENT's Results or Workings.
 
 `-o NEW` also writes MODEL's text with the edits in it. A number that stands for one entry is changed
 where it stands, and other edits become rows at the end of their input. All other text stays as it

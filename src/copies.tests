@@ -28,7 +28,7 @@ pub fn workbook_of(source: Str, steps: Str = "") -> List<u8> {
   encode(workbook)
 }
 
-fn cell_named(name: Str) -> Address { parse_cell(name) else panic("expected a cell") }
+pub fn cell_named(name: Str) -> Address { parse_cell(name) else panic("expected a cell") }
 
 fn content_of(typed: Str) -> Content {
   if typed.is_empty() { return :empty }

@@ -179,11 +179,8 @@ fn unusable(file: cli.File, damage: Damage) -> Failure {
 fn read_returned(sent: Sent, file: cli.File, out: cli.File?) -> Reply {
   bytes = read_workbook(file, out)
   reply = read_reply(sent, file.text(), bytes) catch damage { fail unusable(file, damage) }
-  for at in reply.overwritten {
-    io.print_error(
-      "headcount: warning: the number at {at.full_name()} in {reply.name} was typed over a "
-        + "formula, and isn't collected"
-    )
+  for warning in reply.warnings {
+    io.print_error("headcount: warning: {warning.message(reply.name)}")
   }
 
   reply

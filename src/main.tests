@@ -464,17 +464,22 @@ fn collect_after(source: Str, tidying: Str, editing: Str) -> CommandResult {
   collect_files(source, workbook_of(source, tidying), workbook_of(source, "{tidying} {editing}"))
 }
 
+fn stray_warnings(cells: Str) -> Text {
+  why = "is outside the input cells, and isn't collected"
+  cells.words().map(cell => "headcount: warning: the number at {cell} in ret.xlsx {why}\n").join("")
+}
+
 test "collect refuses a copy in which an input with no row labels is empty" with scenarios {
   with_tool(() => {
-    (source, editing, cell) = each(
-      (example, "+row:Inputs!A41 Inputs!D42=115000", "C41"),
-      (example, "-row:Inputs!A41", "C41"),
-      (two_teams, "+row:Inputs!A10 Inputs!D11=108000", "C10"),
+    (source, editing, cell, moved) = each(
+      (example, "+row:Inputs!A41 Inputs!D42=115000", "C41", "Inputs!C42 Inputs!D42 Inputs!E42"),
+      (example, "-row:Inputs!A41", "C41", ""),
+      (two_teams, "+row:Inputs!A10 Inputs!D11=108000", "C10", "Inputs!C11 Inputs!D11"),
     )
     expect collect_after(source, "", editing) == refused(
       1,
-      "headcount: `salary` at Inputs!{cell} is all empty in ret.xlsx; was a row inserted or "
-        + "deleted? If you mean zero, type 0",
+      "{stray_warnings(moved)}headcount: `salary` at Inputs!{cell} is all empty in ret.xlsx; was a "
+        + "row inserted or deleted? If you mean zero, type 0",
     )
   })
 }
@@ -555,13 +560,8 @@ test "collect warns of each number that isn't in an input cell, and goes on" wit
       (two_teams, "Inputs!C5=3 {two_rows} Results!D7=30", "Results!D7", one_edit),
       (two_teams, "Inputs!B7=Data Inputs!C7=4", "Inputs!C7", "0 edits"),
     )
-    warnings = cells.words().map(cell => {
-      "headcount: warning: the number at {cell} in ret.xlsx is outside the input cells, and isn't "
-        + "collected\n"
-    })
-
     expect collect_after(source, "", editing)
-      == CommandResult { stdout: "{listed}\n", stderr: warnings.join("") }
+      == CommandResult { stdout: "{listed}\n", stderr: stray_warnings(cells) }
   })
 }
 

@@ -14,22 +14,41 @@ pub type Change = number(Number) | no_number | all_empty
 // telling which entry a cell belongs to.
 pub type Inputs = changed(Map<Size, Change>) | moved(at: Address, label: Text)
 
-// `overwritten` has the formulas that numbers were typed over.
-pub data Reply { name: Text, inputs: Inputs, overwritten: List<Address> }
+// A number that isn't collected, or a sheet that can't be searched for them.
+pub type Warning = over_formula(Address) | stray(Address) | missing(Role)
+
+pub data Reply { name: Text, inputs: Inputs, warnings: List<Warning> }
 
 pub fn read_reply(sent: Sent, name: Str, bytes: [u8]) -> Reply {
   saved = Saved.open(bytes)
-  needed: Role = if sent.fields.is_empty() { :result } else { :input }
-  if not saved.has(needed) { fail damage("it has no {needed.sheet} sheet") }
+  if sent.sheets.has(:input) and not saved.has(:input) { fail damage("it has no Inputs sheet") }
 
-  var overwritten = List<Address>()
+  grid = saved.inputs()
+  inputs = compare(sent, grid)
+  var warnings = List<Warning>()
+  if inputs is :changed(_) {
+    for at in sent.stray_numbers(grid) { warnings.push(:stray(at)) }
+  }
+
   for sheet in [Role.result, Role.step] {
+    if sent.sheets.has(sheet) and not saved.has(sheet) { warnings.push(:missing(sheet)) }
     saved.each_cell(sheet, (at, cell) => {
-      if cell.is_typed_number() and sent.formulas.has(at) { overwritten.push(at) }
+      if not cell.is_typed_number() { return }
+      warnings.push(if sent.formulas.has(at) { :over_formula(at) } else { :stray(at) })
     })
   }
 
-  Reply { name, inputs: compare(sent, saved.inputs()), overwritten }
+  Reply { name, inputs, warnings }
+}
+
+pub fn Warning.message(self, workbook: Str) -> Text {
+  (at, why) = match self {
+    :over_formula(cell) => (cell, "was typed over a formula")
+    :stray(cell) => (cell, "is outside the input cells")
+    :missing(sheet) => return "{workbook} has no {sheet.sheet} sheet to check for typed numbers"
+  }
+
+  "the number at {at.full_name()} in {workbook} {why}, and isn't collected"
 }
 
 spec fn is_all_empty(sent: Sent, grid: Grid, field: Field) -> Bool {

@@ -1,4 +1,4 @@
-import ./copies { workbook_of }
+import ./copies { cell_named, renamed, workbook_of }
 import ./damage { Damage }
 import ./samples { small, small_with }
 
@@ -9,7 +9,8 @@ fn reply_to(typing: Str) -> Reply {
 
 test "notes, retyped numbers and binary noise aren't changes" {
   reply = reply_to("Inputs!F5=why Inputs!G5=7 Results!F5=7 Inputs!C5=4.0000000000000009 Inputs!D6=")
-  expect reply == Reply { name: "a.xlsx", inputs: :changed(Map()), overwritten: [] }
+  warnings = ["Inputs!G5", "Results!F5"].map(name => Warning.stray(cell_named(name)))
+  expect reply == Reply { name: "a.xlsx", inputs: :changed(Map()), warnings }
 }
 
 test "an input may be changed, emptied or given text" {
@@ -32,7 +33,13 @@ test "the first label that isn't in its cell is named" {
 
 test "a number that's typed over a formula is noted" {
   reply = reply_to("Results!C6=1 Workings!D5=180 Results!C7=text")
-  expect reply.overwritten.map(at => at.full_name()) == ["Results!C6", "Workings!D5"]
+  expect reply.warnings
+    == ["Results!C6", "Workings!D5"].map(name => Warning.over_formula(cell_named(name)))
+}
+
+test "a formula gets no warning, and nor do the numbers that moved with their labels" {
+  expect reply_to(each("Results!C6==12 Workings!G5==12 Inputs!G5==12", "+row:Inputs!A6")).warnings
+    == []
 }
 
 test "a workbook needs its inputs, but not its results" {
@@ -41,4 +48,11 @@ test "a workbook needs its inputs, but not its results" {
   expect read_reply(sent, "a", workbook_of("a = 1")) fails Damage {
     message: "it has no Inputs sheet",
   }
+}
+
+test "a copy of a workbook with no inputs gets the same warnings" {
+  sent = Sent.read(workbook_of("a = 1"))
+  returned = renamed(workbook_of("a = 1", "Inputs!A1=1 Workings!A1=1"), :result, "Mine")
+  expect read_reply(sent, "a", returned).warnings
+    == [:stray(cell_named("Inputs!A1")), :missing(:result), :stray(cell_named("Workings!A1"))]
 }

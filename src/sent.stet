@@ -20,6 +20,7 @@ pub data Field { at: Address, labels: Labels, number: Number }
 
 // The labels and the fields are those of the Inputs sheet, row by row.
 pub type Sent {
+  pub readonly sheets: List<Role>,  // including any that the planner has renamed
   pub readonly labels: List<(Address, Text)> = [],
   pub readonly fields: List<Field> = [],
   pub readonly formulas: Set<Address> = Set(),
@@ -27,11 +28,15 @@ pub type Sent {
 
 pub fn Sent.read(bytes: [u8]) -> Sent {
   saved = Saved.open(bytes)
-  sheets = Role.all.filter(sheet => saved.has(sheet))
-  if sheets.is_empty() or has_lost_its_inputs(saved) { fail damage("it has no Inputs sheet") }
+  present = Role.all.filter(sheet => saved.has(sheet))
+  if present.is_empty() or has_lost_its_inputs(saved) { fail damage("it has no Inputs sheet") }
 
-  var sent = Sent {}
-  for sheet in sheets {
+  sheets = Role.all.filter(sheet => {
+    saved.has(sheet) or saved.has_text_elsewhere(text => text == sheet_title(sheet))
+  })
+
+  var sent = Sent { sheets }
+  for sheet in present {
     if sheet is :input {
       sent.read_inputs(saved.inputs())
     } else {

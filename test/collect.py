@@ -19,6 +19,7 @@ ROUNDS = int(os.environ.get("ROUNDS", 200))
 AXES = ["department", "grade", "month"]
 MAIN = "http://schemas.openxmlformats.org/spreadsheetml/2006/main"
 LINKS = "http://schemas.openxmlformats.org/officeDocument/2006/relationships"
+WARNING = "headcount: warning:"
 FIFTEEN_DIGITS = decimal.Context(prec=15, rounding=decimal.ROUND_HALF_UP)
 
 
@@ -114,7 +115,8 @@ def read_inputs(path):
 
 
 def save_as_a_spreadsheet(path, cells, rng):
-    strings, rows = [], ""
+    """Saves some numbers as formulas, and returns the cells of the rest."""
+    strings, rows, plain = [], "", set()
     for row, places in itertools.groupby(sorted(cells), key=lambda at: at[0]):
         rows += f'<row r="{row}" spans="1:9">'
         for _, column in places:
@@ -125,7 +127,10 @@ def save_as_a_spreadsheet(path, cells, rng):
                 rows += f'{start} t="s"><v>{len(strings)}</v></c>'
                 strings.append(f'<si><t xml:space="preserve">{escape(value)}</t></si>')
             else:
-                rows += f"{start}>{rng.choice(['', f'<f>0+{value}</f>'])}<v>{value:.17G}</v></c>"
+                formula = rng.choice(["", f"<f>0+{value}</f>"])
+                rows += f"{start}>{formula}<v>{value:.17G}</v></c>"
+                if not formula:
+                    plain.add((row, column))
         rows += "</row>"
 
     def links(*targets):
@@ -144,14 +149,17 @@ def save_as_a_spreadsheet(path, cells, rng):
     with zipfile.ZipFile(path, "w", zipfile.ZIP_DEFLATED, compresslevel=rng.randint(0, 9)) as archive:
         for name, xml in parts.items():
             archive.writestr(name, '<?xml version="1.0" encoding="UTF-8" standalone="yes"?>\r\n' + xml)
+    return plain
 
 
 def edit_copies(paths, cells, entries, sent, rng):
     """Returns the new number that each copy gives each cell, in the order of the cells.
 
-    Also returns the copies that emptied all of an input with no row labels, by its first cell.
+    Also returns the copies that emptied all of an input with no row labels, by its first cell,
+    and the warnings that are due.
     """
     offers, emptied = {at: {} for at in entries}, {at: [] for at in entries}
+    warnings = ""
     for path in paths:
         edited = {**cells, (rng.randint(1, 20), "G"): rng.choice(["a note", 7.0])}
         for at in rng.sample(list(entries), rng.randint(0, 1 + len(entries) // len(paths) ** 3 // 2)):
@@ -162,8 +170,11 @@ def edit_copies(paths, cells, entries, sent, rng):
                 emptied[at] += [path] if at[1] == "C" else []
             elif number != sent[entries[at]]:
                 offers[at][path] = number
-        save_as_a_spreadsheet(path, edited, rng)
-    return offers, emptied
+        for row, column in save_as_a_spreadsheet(path, edited, rng) - set(entries):
+            warnings += (f"{WARNING} the number at Inputs!{column}{row} in {path} is outside the input cells,"
+                         " and isn't collected\n")
+        warnings += f"{WARNING} {path} has no Results sheet to check for typed numbers\n"
+    return offers, emptied, warnings
 
 
 def check(rng):
@@ -172,7 +183,7 @@ def check(rng):
     assert run("build", "sent.hc", "-o", "sent.xlsx").returncode == 0
     sent, (cells, entries) = model.values(), read_inputs("sent.xlsx")
     paths = [f"{i}.xlsx" for i in range(rng.randint(1, 3))]
-    offers, emptied = edit_copies(paths, cells, entries, sent, rng)
+    offers, emptied, warnings = edit_copies(paths, cells, entries, sent, rng)
     model.move_on()
     lines, current = model.save("model.hc"), model.values()
 
@@ -189,6 +200,8 @@ def check(rng):
             printed += f"{entry_name(*entry)}: {shown(name, sent[entry])} -> {shown(name, number)} ({', '.join(numbers)})\n"
 
     outcome = run("collect", "model.hc", *paths, "--sent", "sent.xlsx", "-o", "new.hc")
+    assert outcome.stderr.startswith(warnings), (warnings, outcome)
+    outcome.stderr = outcome.stderr.removeprefix(warnings)
     if not refused and any(model.has_no_free_heading(*entries[at]) for at in edits):
         refused = [["needs this row's heading"]]
     if refused:
