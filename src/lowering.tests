@@ -73,6 +73,15 @@ test "a sum may list many departments, in up to 255 ranges" {
   expect formula.starts_with("SUM(") == fits and formula.contains("255 arguments") != fits
 }
 
+test "a sum of too many ranges fits if its grades are added up first" {
+  teams = List.filled_by(64, at => "T{at}").join(", ")
+  list = List.filled_by(32, at => "T{at * 2}").join(", ")
+  start = "departments {teams}\ngrades A, B, C, D, E, F, G, H\nmonths 2027-01 .. 2027-02\n"
+    + "input y[department, grade, month] = 1\nx ="
+  expect lowered_in("{start} sum(y, {list}, grade)")[0].contains("255 arguments")
+  expect lowered_in("{start} sum(sum(y, grade), {list})")[0].starts_with("SUM(")
+}
+
 test "parentheses are kept only where they're needed" {
   expect lowered("x = ((1 + 2)) * (3 * 4) - (5 - 6) + (7 / 8)") == ["(1+2)*(3*4)-(5-6)+7/8"]
   expect lowered("x = 1 + -2 + (0 - (3 + 4))") == ["1-2-(3+4)"]

@@ -609,3 +609,19 @@ test "a number that a head types anywhere is collected, warned of or refused" (
     }
   })
 }
+
+test "collect only compares a copy with SENT" with scenarios {
+  with_tool(() => {
+    // A number that's changed in SENT itself isn't an edit.
+    expect collect_after(two_teams, "Inputs!D10=108000", "") == printed("0 edits")
+
+    // A copy from an earlier build offers its old numbers.
+    (original, raised) = (workbook_of(two_teams), two_teams.replace("96_000", "108_000"))
+    expect collect_files(raised, workbook_of(raised), original)
+      == printed("salary[Senior]: 108000 -> 96000 (ret.xlsx)\n1 edit")
+
+    // A withdrawn edit stays in a model that it was collected into.
+    expect collect_files(raised, original, original) == printed("0 edits")
+    expect read_file("new.hc") == raised
+  })
+}
