@@ -1,12 +1,8 @@
 # Notes
 
 ## Open questions
-- **What if a `sum` lists a department twice, or along with one above it?** The ticket doesn't call
-  that a mistake, and rule 2 forbids adding both, so we count it once: `sum(x, Eng, Apps)` is
-  `sum(x, Eng)`. For a rolled-up value that's Eng's entry alone, even if it's an average.
-- **Should a `sum` of over 255 separate ranges be split, and not refused?** We refuse it, as before.
-  Listing departments gets there sooner: 32 scattered teams and `grade`, with 8 grades, by month.
-  `sum(sum(x, grade), A, B)` gives the same total in fewer ranges.
+- **Should a SENT whose Results or Workings was renamed be refused?** The ticket only names Inputs. We
+  know the sheet by its title, warn that each copy lacks it, and go on.
 
 ## Rules that must always hold
 1. Every generated cell has the same exact value as its model entry, when its formula is calculated
@@ -74,8 +70,6 @@
   built with no inputs, whatever MODEL has now.
 - A plain number over a formula gets its warning even if it's the same number. A formula that's
   emptied or replaced by text gets none. Nor do the numbers on an Inputs sheet whose labels have moved.
-- If SENT's own Results or Workings has been renamed, it's known by its title, and each copy is warned
-  of for lacking it.
 - A returned workbook that lacks SENT's Inputs sheet is refused with 2.
 - A default stays a default, even if later rows leave it one entry. In
   `salary[grade] = 50; Senior: 90`, an edit to Junior becomes a new row.

@@ -78,6 +78,12 @@ You can save it again, and add sheets and notes, by one rule:
 
 Such a note can't be told from a damaged block, so it's refused too, with a cell to look at.
 
+**`collect` has these limits:**
+- A changed formula on Results or Workings, even `=12`, gets no warning.
+- A number that's changed in SENT itself isn't an edit. Change it in the model, and build again.
+- A copy from an earlier build offers its old numbers as edits.
+- A withdrawn edit stays once it's collected, so collect corrected copies into the original model.
+
 ## The language
 A statement starts at the left margin and goes on over indented lines. Statements come in any order,
 and `#` starts a comment. Put a department or a grade in quotes if it isn't one word.
@@ -108,6 +114,10 @@ A `sum` may list departments from any level, in any order, but not along with `d
 stands for its teams, or for its own entry if x is rolled up. One that's repeated, or is below another
 in the list, adds nothing more, so `sum(x, Eng, Apps)` is `sum(x, Eng)`. A department that's named
 `department`, `grade` or `month` goes in quotes there.
+
+A spreadsheet's SUM takes at most 255 ranges, so a `sum` that needs more is refused. Listing 32
+scattered teams and `grade` does, with 8 grades by month. To get round that, add up in two steps:
+`sum(sum(x, grade), A, B)` is the same total as `sum(x, A, B, grade)`, in fewer ranges.
 
 A rolled-up value can't be added up over `department`, rolled up again, or mixed with a value by
 team. For an average at each level, divide one rollup by another.
@@ -145,20 +155,21 @@ src/rules.stet states the main claims, and src/meaning.stet says what they take 
 - Only a workbook or a new model that has passed its check below is saved, and only after testing
   that the output isn't one of the files that were read. Without `-o`, `collect` saves nothing.
 - A model with more entries than a 4 GiB file could hold is refused before its entries are listed.
+- SENT's Inputs sheet is only accepted if each plain number on it was found as an input cell.
 - For the labels and input cells that `collect` finds in SENT:
-  - It only accepts a workbook that has each of those labels in place.
+  - It only accepts a workbook that has each of those labels in place, and something in each input
+    that has no row labels.
   - It notices each of those cells whose number differs. Unless it refuses, that number becomes an
     edit or is in MODEL already.
+  - Its search of an Inputs sheet for other plain numbers finds just those. Warning of them is only
+    tested.
   - Every edit comes from a workbook, and none replaces a number that MODEL has changed since SENT.
   - The rule that accepts, skips or refuses a cell's new numbers gives the same answer in any order.
 
-**It isn't proved that `collect` finds every edit.** Reading the files, and finding SENT's labels,
-its input cells and their entries, is only tested. REVIEWS.md has two cases where it loses edits
-without warning:
-- A row is inserted just above the last input's numbers, and that input has no row labels. The
-  workbook isn't refused, and all of that input is collected as 0.
-- An input cell in SENT itself has been emptied, or changed to text or a formula. Edits to its
-  block's last row or column may then be missed, so keep SENT as it was built.
+**It isn't proved that `collect` finds every edit.** These are only tested:
+- Reading the files, and finding SENT's labels and the entry that each input cell belongs to.
+- Refusing a SENT with no plain number in an input cell, or that has lost its Inputs sheet.
+- The warnings about Results and Workings.
 
 **Checked on every run,** before anything is shown or saved. Writing the cells isn't proved, but it's
 proved that a workbook only passes this check if:

@@ -1,6 +1,6 @@
 // The first four rules in NOTES.md and the ninth, for any model that compiles. The fifth is in
-// promotion.stet, the sixth in main.stet, the seventh in revision.stet and the eighth in
-// edits.stet.
+// promotion.stet, the sixth in main.stet, the seventh in revision.stet, and the eighth and eleventh
+// in sent.stet, replies.stet and edits.stet.
 part of compiler
 
 spec fn Compiled.is_cell_of(self, entry: Entry, at: Address) -> Bool {
