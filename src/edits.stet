@@ -56,6 +56,13 @@ pub fn merge(compiled: Compiled, sent: Sent, replies: [Reply]) -> List<Edit> {
   var edits = List<Edit>(), reasons = replies.filter_map(reply => moved_label(reply))
   entries = sent.entries_in(compiled.model)
   for index, field in sent.fields {
+    // An empty input's later cells add no reason, but its first has already added one.
+    invariant if reasons.is_empty() {
+      every done in 0..index {
+        every reply in replies { reply.change_to(done) is none | some(:number(_)) }
+      }
+    }
+
     entry = entries[index]
     for reply in replies {
       match reply.change_to(index) {
