@@ -63,17 +63,18 @@ pub fn merge(compiled: Compiled, sent: Sent, replies: [Reply]) -> List<Edit> {
       }
     }
 
-    entry = entries[index]
-    for reply in replies {
-      match reply.change_to(index) {
-        some(:no_number) =>
-          reasons.push("{describe(compiled, field, entry)} has no number in {reply.name}")
-        some(:all_empty) if not follows_an_empty_cell(sent, reply, index) =>
-          reasons.push(all_empty(field, reply))
-        else => {}
+    invariant if reasons.is_empty() {
+      every done in 0..index {
+        every reply in replies {
+          if reply.change_to(done) is some(:number(number)) {
+            is_kept(compiled, edits, named[done], number)
+          }
+        }
       }
     }
 
+    entry = entries[index]
+    reasons.append(missing_numbers(compiled, sent, replies, index, entry))
     offers = offers_for(replies, index)
     current = current_number(compiled, entry)
     match judge(field.number, current, offers) {
@@ -90,6 +91,36 @@ pub fn merge(compiled: Compiled, sent: Sent, replies: [Reply]) -> List<Edit> {
 
   if not reasons.is_empty() { fail Refused { reasons } }
   edits
+}
+
+// A reason for each workbook that has no number in this cell.
+fn missing_numbers(
+  compiled: Compiled,
+  sent: Sent,
+  replies: [Reply],
+  index: Size,
+  entry: Entry?,
+) -> List<Text> {
+  claim if result.is_empty() {
+    every reply in replies {
+      reply.change_to(index) is none | some(:number(_))
+        or (index > 0 and reply.change_to(index - 1) is some(:all_empty))
+    }
+  }
+
+  field = sent.fields[index]
+  var reasons = List<Text>()
+  for reply in replies {
+    match reply.change_to(index) {
+      some(:no_number) =>
+        reasons.push("{describe(compiled, field, entry)} has no number in {reply.name}")
+      some(:all_empty) if not follows_an_empty_cell(sent, reply, index) =>
+        reasons.push(all_empty(field, reply))
+      else => {}
+    }
+  }
+
+  reasons
 }
 
 fn offers_for(replies: [Reply], field: Size) -> List<Offer> {
