@@ -27,7 +27,7 @@ spec fn is_kept(compiled: Compiled, edits: [Edit], named: Entry?, number: Number
 pub fn merge(compiled: Compiled, sent: Sent, replies: [Reply]) -> List<Edit> {
   spec named = sent.entries_in(compiled.model)
 
-  // No change is lost silently.
+  // Rule 8 in NOTES.md: no change is lost silently.
   claim if succeeds {
     every reply in replies { reply.inputs is :changed(_) }
   }

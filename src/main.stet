@@ -15,7 +15,7 @@ import ./report
 import ./revision { Miswritten, revise }
 import ./sent { Sent }
 
-// Nothing is saved unless the model has compiled and passed its audit.
+// Rule 6 in NOTES.md: nothing is saved unless the model has compiled and passed its audit.
 claim before io.save(_, _, _) { compile returned _ }
 claim never uses files except [io.read_text, io.read, io.is_same_file, io.save]
 

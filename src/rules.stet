@@ -1,6 +1,8 @@
-// The first four rules in NOTES.md and the ninth, for any model that compiles. The fifth is in
-// promotion.stet, the sixth in main.stet, the seventh in revision.stet, and the eighth and eleventh
-// in sent.stet, replies.stet and edits.stet.
+// What holds of any model that compiles: each entry has a cell of its own with its exact value, a
+// formula refers to its sources' cells, and a total counts each team once, in any order.
+//
+// The rules are numbered as in NOTES.md. Those on promotions, saving files and collecting edits are
+// claimed beside the code that keeps them.
 part of compiler
 
 spec fn Compiled.is_cell_of(self, entry: Entry, at: Address) -> Bool {

@@ -86,7 +86,7 @@ fn Sent.read_formulas(edit self, saved: Saved, sheet: Role) {
 }
 
 fn Sent.read_inputs(edit self, grid: Grid) {
-  // No number is passed over, since a head's edit to it would be lost.
+  // Rule 8 in NOTES.md: no number is passed over, since a head's edit to it would be lost.
   claim if succeeds {
     every at: Address {
       if grid.cell(at).is_typed_number() {
