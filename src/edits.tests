@@ -72,6 +72,26 @@ test "every reason to refuse is given at once" {
   ]
 }
 
+test "an empty input is reported once for each workbook, at its first cell, and offers no zeros" {
+  source = ending_with("input x[grade] = 1")
+  sent = Sent.read(workbook_of(source))
+  emptied = "Inputs!C9= Inputs!D9="
+  typings: List<(Str, Str)> = [
+    ("a", emptied),
+    ("b", "Inputs!C5=tbd Inputs!C9=tbd Inputs!D9=5"),
+    ("c", emptied),
+  ]
+  replies = typings.map(((name, typing)) => read_reply(sent, name, workbook_of(source, typing)))
+  advice = "was a row inserted or deleted? If you mean zero, type 0"
+  reasons: List<Text> = [
+    "first at Inputs!C5 has no number in b",
+    "`x` at Inputs!C9 is all empty in a; {advice}",
+    "x[G] at Inputs!C9 has no number in b",
+    "`x` at Inputs!C9 is all empty in c; {advice}",
+  ]
+  expect merge(compile(source), sent, replies) fails Refused { reasons: reasons }
+}
+
 test "no row or column that's inserted or deleted in a copy makes up an edit, or loses one" {
   source = ending_with(each(every_shape.lines()))
   (compiled, sent) = (compile(source), Sent.read(workbook_of(source)))

@@ -67,3 +67,9 @@ test "a total of listed departments needs a value that has its dimensions" {
     == "7:9: `opening[Web]` doesn't vary by department"
   expect inferred("x = sum(opening, Tech, month)") == "7:1: `opening` doesn't vary by month"
 }
+
+test "a sum's missing dimensions are reported as listed, and before its listed departments" {
+  (list, missing) =
+    each(("month, grade", "month"), ("department, month", "department"), ("Tech, month", "month"))
+  expect inferred("x = sum(y, {list})\ny = 1") == "7:1: `y` doesn't vary by {missing}"
+}

@@ -141,6 +141,7 @@ test "a cell that binary arithmetic may change gets a warning" with scenarios {
     write_file("edge.hc", "input rate = 29%\nleavers = rounddown(100 * rate)")
     outcome = run_command(each("check edge.hc", "build edge.hc -o a.xlsx"))
     expect outcome.exit_code == 0
+    expect outcome.stdout.ends_with("1 input and 1 formula match the model exactly\n")
     expect outcome.stderr
       == "headcount: warning: leavers is 29, but a spreadsheet calculates in "
         + "binary, and may show 28 in Results!C5; try round(..., 9) on what it rounds or compares\n"
@@ -251,6 +252,91 @@ test "a mistake in a total of listed departments has its place and its name" wit
     )
     expect run_with("product = sum(salary, Eng, West)", "check plan.hc")
       == refused(1, "plan.hc:9:1: `salary` doesn't vary by department")
+  })
+}
+
+const with_promotions = """
+  departments Co(Eng(Platform, Apps), Sales)
+  grades Junior, Senior
+  months 2027-01 .. 2027-02
+  input opening[department, grade] = Platform: 10, 2; Apps: 20, 4; Sales: 5, 1
+  input promotion_rate = 10%
+  start = previous(headcount, opening)
+  headcount = start + promote(round(start * promotion_rate))
+  seniors = rollup(headcount[Senior])
+  office = sum(seniors, Apps, Eng, Sales)
+  """
+
+test "check, show and trace follow promotions into a total of overlapping departments"
+    with scenarios {
+  with_tool(() => {
+    write_file("plan.hc", with_promotions)
+    expect run_command("check plan.hc") == printed("""
+      Inputs!C5:D7      opening[department, grade]
+      Inputs!C11        promotion_rate
+      Results!C5:D10    start[department, grade, month]
+      Results!C14:D19   headcount[department, grade, month]
+      Results!C23:D27   seniors[department with subtotals, month]
+      Results!C31:D31   office[month]
+      Workings!C5:D10   (round(start * promotion_rate))[department, grade, month]
+      Workings!C14:D16  (headcount[Senior])[department, month]
+      7 inputs and 54 formulas match the model exactly
+      """)
+
+    expect run_command("show plan.hc headcount") == printed("""
+      headcount = start + promote(round(start * promotion_rate)) (line 7)
+      Results  A       B                 C        D
+      13       grade   department  2027-01  2027-02
+      14       Junior  Platform          9        8
+      15       Junior  Apps             18       16
+      16       Junior  Sales             4        4
+      17       Senior  Platform          3        4
+      18       Senior  Apps              6        8
+      19       Senior  Sales             2        2
+      """)
+
+    expect run_command("show plan.hc seniors --formulas") == printed("""
+      seniors = rollup(headcount[Senior]) (line 8)
+      Results  A  B             C                       D
+      22          department    2027-01                 2027-02
+      23          Co            =SUM(Workings!C14:C16)  =SUM(Workings!D14:D16)
+      24            Eng         =SUM(Workings!C14:C15)  =SUM(Workings!D14:D15)
+      25              Platform  =Workings!C14           =Workings!D14
+      26              Apps      =Workings!C15           =Workings!D15
+      27            Sales       =Workings!C16           =Workings!D16
+      """)
+
+    expect run_command("trace plan.hc Results!D31") == printed("""
+      office[2027-02] is 14
+      model: office = sum(seniors, Apps, Eng, Sales) (line 9)
+      cell:  Results!D31 =SUM(D$24,D$27)
+      reads:
+        Results!D24  seniors[Eng, 2027-02]    12
+        Results!D27  seniors[Sales, 2027-02]  2
+      """)
+  })
+}
+
+test "adding up subtotals is a mistake, and so is a circular definition" with scenarios {
+  with_tool(() => {
+    write_file("plan.hc", "{with_promotions}\ntwice = sum(seniors, department)")
+    expect run_command("build plan.hc -o plan.xlsx") == refused(
+      1,
+      "plan.hc:10:1: `seniors` has subtotals already, so this would count departments along with "
+        + "their children",
+    )
+    expect read_file_bytes("plan.xlsx") is none
+
+    write_file(
+      "plan.hc",
+      with_promotions.replace("previous(headcount, opening)", "headcount + opening"),
+    )
+    at = "[Platform, Junior]"
+    expect run_command("check plan.hc") == refused(
+      1,
+      "plan.hc:6:1: circular definition: start{at} needs headcount{at} needs "
+        + "(round(start * promotion_rate)){at} needs start{at}",
+    )
   })
 }
 
@@ -572,6 +658,19 @@ test "collect warns of a copy that lacks a sheet of formulas, and goes on" with 
     returned = each(renamed(sent, sheet, "Mine"), workbook_of(model, "-sheet:{sheet.sheet}!A1"))
     expect collect_files(model, sent, returned) == CommandResult {
       stdout: "0 edits\n",
+      stderr: "headcount: warning: ret.xlsx has no {sheet.sheet} sheet to check for typed numbers\n",
+    }
+  })
+}
+
+test "a SENT with a renamed sheet of formulas is read, and its copies get a warning"
+    with scenarios {
+  with_tool(() => {
+    sheet = each(Role.result, Role.step)
+    sent = renamed(workbook_of(model), sheet, "Mine")
+    returned = renamed(workbook_of(model, "Inputs!C6=25"), sheet, "Mine")
+    expect collect_files(model, sent, returned) == CommandResult {
+      stdout: "opening[Sales]: 20 -> 25 (ret.xlsx)\n1 edit\n",
       stderr: "headcount: warning: ret.xlsx has no {sheet.sheet} sheet to check for typed numbers\n",
     }
   })
