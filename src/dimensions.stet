@@ -1,9 +1,11 @@
-// A model's departments, grades and months, and the statements that declare them.
+// A model's departments, grades and months, and the entries that a value has along them.
 import ./org { Org }
 import ./problem { problem }
 import ./reader { Reader }
 import ./shapes { Axis, Member, Point, Shape, combinations }
 import ./tokens { Token, spell_name }
+
+part declarations, numbering
 
 pub type Dimensions {
   pub readonly org: Org = Org.new(),
@@ -25,190 +27,6 @@ pub type Dimensions {
 
 pub fn Dimensions.new() -> Dimensions { Dimensions {} }
 
-// Reads a `departments`, `grades` or `months` statement. Returns false for any other.
-pub fn Dimensions.declare(edit self, statement: [Token]) -> Bool {
-  var input = Reader.new(statement)
-  offset = input.offset()
-  axis = Axis.all.first_where(axis => input.peek().spelling() == "{axis.name}s") else return false
-  if @count(axis) > 0 { fail problem(offset, "the {axis.name}s are declared twice") }
-  _ = input.next()
-  match axis {
-    :department => {
-      var org = Org.new()
-      @read_departments(edit input, edit org, none) catch TooDeep {} {
-        fail problem(input.offset(), "the departments are nested too deeply")
-      }
-
-      @set_org(org)
-    }
-    :grade => @read_grades(edit input)
-    :month => @read_months(edit input)
-  }
-
-  input.demand_end()
-  true
-}
-
-fn Dimensions.read_departments(edit self, edit input: Reader, edit org: Org, parent: Size?) {
-  max_depth 250  // A cell can't be indented further.
-
-  loop {
-    name = @read_new_name(edit input, Member { axis: :department, position: org.departments.size })
-    department = org.add(name, parent)
-    if input.eat("(") {
-      @read_departments(edit input, edit org, department)
-      input.demand(")")
-    }
-
-    if not input.eat(",") { return }
-  }
-}
-
-fn Dimensions.set_org(edit self, take org: Org) {
-  var teams = List<Size>(), ranks = Map<Size, Size>()
-  for position, department in org.departments {
-    invariant teams.size == org.teams_before(position)
-
-    if department.is_team() {
-      ranks[position] = teams.size
-      teams.push(position)
-    }
-  }
-
-  (@org, @teams, @team_ranks) = (org, teams, ranks)
-}
-
-fn Dimensions.read_grades(edit self, edit input: Reader) {
-  loop {
-    name = @read_new_name(edit input, Member { axis: :grade, position: @grades.size })
-    @grades.push(name)
-    if not input.eat(",") { return }
-  }
-}
-
-fn Dimensions.read_months(edit self, edit input: Reader) {
-  offset = input.offset()
-  first = read_month(edit input)
-  input.demand("..")
-  last = read_month(edit input)
-  if last < first { fail problem(offset, "the last month is before the first") }
-  for month in first..=last {
-    name = "{(month / 12).zero_pad(4)}-{(month % 12 + 1).zero_pad(2)}"
-    @register(name, Member { axis: :month, position: @months.size }, offset)
-    @months.push(name)
-  }
-}
-
-// Returns the number of months since the start of year 0.
-fn read_month(edit input: Reader) -> Int {
-  if input.peek().kind is :month and input.peek().text.cut('-') is (before, some(after)) {
-    if before.to_int() is some(year) and after.to_int() is some(month) and 1 <= month <= 12 {
-      _ = input.next()
-      return year * 12 + month - 1
-    }
-  }
-
-  fail input.expected("a month such as 2027-01")
-}
-
-fn Dimensions.read_new_name(edit self, edit input: Reader, member: Member) -> Text {
-  if input.peek().kind is not :word | :quoted {
-    fail input.expected("the name of a {member.axis.name}")
-  }
-
-  token = input.next()
-  @register(token.text, member, token.offset)
-  token.text
-}
-
-// Names are unique across the axes, so that `cost[Senior]` needn't say which axis it means.
-fn Dimensions.register(edit self, name: Str, member: Member, offset: Size) {
-  if @members.get(name) is some(other) {
-    fail problem(offset, "`{name}` is already a {other.axis.name}")
-  }
-
-  @members[name] = member
-}
-
-// Reads a list such as `grade, month`.
-pub fn Dimensions.read_axes(self, edit input: Reader) -> List<Axis> {
-  var axes = List<Axis>()
-  loop {
-    @read_axis(edit input, edit axes)
-    if not input.eat(",") { return axes }
-  }
-}
-
-fn Dimensions.read_axis(self, edit input: Reader, edit axes: List<Axis>) {
-  axis = Axis.from_name(input.peek().spelling())
-    else fail input.expected("`department`, `grade` or `month`")
-  offset = input.next().offset
-  @demand_axis(axis, offset)
-  if axes.has(axis) { fail problem(offset, "`{axis.name}` is listed twice") }
-  axes.push(axis)
-}
-
-// Reads a sum's list, such as `Eng, grade, West`. Returns the axes to add up, and the departments.
-pub fn Dimensions.read_summed(self, edit input: Reader) -> (List<Axis>, List<Size>) {
-  var axes = List<Axis>(), listed = List<Size>(), department_offset: Size? = none
-  loop {
-    if Axis.from_name(input.peek().spelling()) is some(axis) {
-      if axis is :department { department_offset = input.offset() }
-      @read_axis(edit input, edit axes)
-    } else {
-      listed.push(@read_listed_department(edit input))
-    }
-
-    if not input.eat(",") { break }
-  }
-
-  first = listed.first() else return (axes, [])
-  if department_offset is some(offset) {
-    name = @name(:department, first)
-    fail problem(offset, "`department` means all of them, so it can't be listed with `{name}`")
-  }
-
-  axes.push(:department)
-  (axes, listed)
-}
-
-fn Dimensions.read_listed_department(self, edit input: Reader) -> Size {
-  if input.peek().kind is not :word | :quoted | :month {
-    fail input.expected("a department or a dimension")
-  }
-
-  token = input.next()
-  if @members.get(token.text) is some(member) and member.axis is :department {
-    return member.position
-  }
-
-  fail problem(token.offset, "`{token.spelling()}` is neither a department nor a dimension")
-}
-
-pub fn Dimensions.demand_axis(self, axis: Axis, offset: Size) {
-  if @count(axis) == 0 { fail problem(offset, "the model declares no {axis.name}s") }
-}
-
-// Reads a list such as `Apps, Senior, 2027-03`, which has at most one member of each axis.
-pub fn Dimensions.read_members(self, edit input: Reader) -> List<Member> {
-  var members = List<Member>()
-  loop {
-    if input.peek().kind is not :word | :quoted | :month {
-      fail input.expected("a department, a grade or a month")
-    }
-
-    token = input.next()
-    member = @members.get(token.text)
-      else fail problem(token.offset, "the model has no department, grade or month `{token.text}`")
-    if members.any(other => other.axis == member.axis) {
-      fail problem(token.offset, "a {member.axis.name} has been chosen already")
-    }
-
-    members.push(member)
-    if not input.eat(",") { return members }
-  }
-}
-
 // The number of members, which for departments includes those that aren't teams.
 pub fn Dimensions.count(self, axis: Axis) -> Size {
   match axis {
@@ -216,6 +34,10 @@ pub fn Dimensions.count(self, axis: Axis) -> Size {
     :grade => @grades.size
     :month => @months.size
   }
+}
+
+pub fn Dimensions.demand_axis(self, axis: Axis, offset: Size) {
+  if @count(axis) == 0 { fail problem(offset, "the model declares no {axis.name}s") }
 }
 
 pub fn Dimensions.name(self, axis: Axis, position: Size) -> Str {
@@ -258,83 +80,6 @@ pub spec fn Dimensions.has_position(self, shape: Shape, axis: Axis, position: In
 pub spec fn Dimensions.has_point(self, shape: Shape, point: Point) -> Bool {
   every axis: Axis {
     if shape.has(axis) { @has_position(shape, axis, point.on(axis)) }
-  }
-}
-
-// How many of the members that a value has along an axis were declared before this position.
-pub spec fn Dimensions.members_before(self, shape: Shape, axis: Axis, position: Int) -> Int {
-  if not shape.has(axis) { return 0 }
-  if axis is :department and shape.level is :teams { @org.teams_before(position) } else { position }
-}
-
-pub spec fn Dimensions.members_along(self, shape: Shape, axis: Axis) -> Int {
-  if shape.has(axis) { @members_before(shape, axis, @count(axis)) } else { 1 }
-}
-
-// How many of a value's entries come before this one, by department, then grade and then month.
-pub spec fn Dimensions.entries_before(self, shape: Shape, point: Point) -> Int {
-  rows = @members_before(shape, :department, point.department) * @members_along(shape, :grade)
-    + @members_before(shape, :grade, point.grade)
-  rows * @members_along(shape, :month) + @members_before(shape, :month, point.month)
-}
-
-pub spec fn Dimensions.entries_in(self, shape: Shape) -> Int {
-  @members_along(shape, :department) * @members_along(shape, :grade) * @members_along(shape, :month)
-}
-
-// How many entries a value of this shape has along an axis.
-pub fn Dimensions.extent(self, shape: Shape, axis: Axis) -> Size {
-  claim result == @members_along(shape, axis)
-
-  if not shape.has(axis) { return 1 }
-  if is_by_team(shape, axis) { @teams.size } else { @count(axis) }
-}
-
-// A rank counts from 0 along a value's extent. It only differs from a position for a value by team,
-// which skips the other departments.
-pub fn Dimensions.rank(self, shape: Shape, axis: Axis, point: Point) -> Size {
-  claim result == @members_before(shape, axis, point.on(axis))
-
-  if not shape.has(axis) { return 0 }
-  if not is_by_team(shape, axis) { return point.on(axis) }
-  @team_ranks.get(point.department) else panic("a value by team is only read at a team")
-}
-
-pub fn Dimensions.position(self, shape: Shape, axis: Axis, rank: Size) -> Size {
-  if is_by_team(shape, axis) { @teams[rank] } else { rank }
-}
-
-fn is_by_team(shape: Shape, axis: Axis) -> Bool { axis is :department and shape.level is :teams }
-
-pub fn Dimensions.entry_count(self, shape: Shape) -> Size {
-  claim result == @entries_in(shape)
-
-  @extent(shape, :department) * @extent(shape, :grade) * @extent(shape, :month)
-}
-
-// Numbers a value's entries from 0.
-pub fn Dimensions.index_of(self, shape: Shape, point: Point) -> Size {
-  claim result == @entries_before(shape, point)
-
-  var index: Size = 0
-  for axis in Axis.all {
-    index = index * @extent(shape, axis) + @rank(shape, axis, point)
-  }
-
-  index
-}
-
-// The reverse of `index_of`.
-pub fn Dimensions.point_at(self, shape: Shape, index: Size) -> Point {
-  claim if index < @entries_in(shape) {
-    @has_point(shape, result) and shape.is_plain(result) and @entries_before(shape, result) == index
-  }
-
-  (grades, months) = (@extent(shape, :grade), @extent(shape, :month))
-  Point {
-    department: @position(shape, :department, index / months / grades),
-    grade: index / months % grades,
-    month: index % months,
   }
 }
 
@@ -427,25 +172,4 @@ fn Dimensions.positions(
   }
 
   List.filled_by(@extent(shape, axis), rank => @position(shape, axis, rank))
-}
-
-// An entry's ranks are within the value's extents, and no other entry has the same ones.
-pub proof fn Dimensions.ranks_differ(self, shape: Shape, a: Point, b: Point) {
-  require @has_point(shape, a), @has_point(shape, b)
-  claim every axis: Axis {
-    0 <= @members_before(shape, axis, a.on(axis)) < @members_along(shape, axis)
-  }
-
-  claim shape.is_same_entry(a, b) or any axis: Axis {
-    @members_before(shape, axis, a.on(axis)) != @members_before(shape, axis, b.on(axis))
-  }
-}
-
-// Every entry has an index, and no other entry has the same one.
-pub proof fn Dimensions.indexes_differ(self, shape: Shape, a: Point, b: Point) {
-  require @has_point(shape, a), @has_point(shape, b)
-  claim 0 <= @entries_before(shape, a) < @entries_in(shape)
-  claim shape.is_same_entry(a, b) == (@entries_before(shape, a) == @entries_before(shape, b))
-
-  @ranks_differ(shape, a, b)
 }

@@ -1,5 +1,6 @@
 // Reads an input's dimensions and its numbers.
 import ./dimensions { Dimensions }
+import ./lists { read_axes, read_members }
 import ./number { Number }
 import ./problem { problem }
 import ./reader { Reader }
@@ -145,7 +146,7 @@ pub fn read_input(edit input: Reader, dimensions: Dimensions) -> Input {
 fn read_shape(edit input: Reader, dimensions: Dimensions) -> Shape {
   var shape = Shape {}
   if not input.eat("[") { return shape }
-  for axis in dimensions.read_axes(edit input) { shape = shape.including(axis) }
+  for axis in read_axes(edit input, dimensions) { shape = shape.including(axis) }
   input.demand("]")
   shape
 }
@@ -153,7 +154,7 @@ fn read_shape(edit input: Reader, dimensions: Dimensions) -> Shape {
 // Returns the members before a row's colon.
 fn read_row_heading(edit input: Reader, dimensions: Dimensions, shape: Shape) -> List<Member> {
   offset = input.offset()
-  members = dimensions.read_members(edit input)
+  members = read_members(edit input, dimensions)
   for member in members {
     if not shape.has(member.axis) {
       fail problem(offset, "this input doesn't vary by {member.axis.name}")

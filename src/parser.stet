@@ -1,6 +1,7 @@
 // Reads a model's statements into variables. Their shapes are left for inference.
 import ./dimensions { Dimensions }
 import ./inputs { read_input }
+import ./lists { read_members, read_summed }
 import ./model {
   Comparison, Definition, Expression, Extreme, Model, Operator, Reference, Role, Rounding, Shift,
   Variable,
@@ -110,7 +111,7 @@ fn Parser.read_operand(edit self, edit input: Reader) -> Expression {
   if input.peek().spelling() != "[" { return operand }
   variable = @variable_for(operand, input, start)
   offset = input.next().offset
-  pins = @dimensions.read_members(edit input)
+  pins = read_members(edit input, @dimensions)
   input.demand("]")
   :reference(Reference { variable, pins, offset })
 }
@@ -170,7 +171,7 @@ fn Parser.read_total(edit self, edit input: Reader, function: Token) -> Definiti
   source = @read_source(edit input)
   if function.text == "rollup" { return :rollup(source) }
   if not input.eat(",") { fail input.expected("`,` and the dimensions to add up") }
-  (axes, listed) = @dimensions.read_summed(edit input)
+  (axes, listed) = read_summed(edit input, @dimensions)
   :sum(source, axes, listed)
 }
 

@@ -1,6 +1,7 @@
 // Finds the entry that a person asks about, by its cell or by its name.
 import ./cell_formula
 import ./compiler { Compiled }
+import ./lists { read_members }
 import ./model { Entry }
 import ./problem { problem }
 import ./reader { Reader }
@@ -21,7 +22,7 @@ pub fn find_entry(compiled: Compiled, query: Str) -> Size {
   name = read_title(edit input)
   variable = model.find(name) else fail problem(0, "`{name}` isn't defined")
   if input.eat("[") {
-    members = model.dimensions.read_members(edit input)
+    members = read_members(edit input, model.dimensions)
     input.demand("]")
   }
 
