@@ -11,6 +11,7 @@ import ./model { Entry, Model }
 import ./number { Number }
 import ./org { is_within }
 import ./shapes { Shape }
+import ./sums { Span, summed_points }
 import ./workbook { Workbook }
 
 part rules
@@ -22,7 +23,7 @@ pub type Compiled {
   pub readonly solution: Solution,
   pub readonly workbook: Workbook,
 }
-  claim @model.only_adds_up_teams()
+  claim @model.unlisted_totals_are_by_team()
   claim @layout.is_for(@model)
   claim @solution.solves(@model)
   claim any cells: List<Address> {
@@ -49,6 +50,7 @@ pub fn compile(source: Str) -> Compiled {
   // Nothing makes room for entries, or lists them, until the model is known to fit in a workbook.
   claim before Dimensions.entry_count(_, _) { Layout.new returned _ }
   claim before Dimensions.spread(_, _, _, _) { Layout.new returned _ }
+  claim before summed_points(_, _, _, _) { Layout.new returned _ }
   claim before Dimensions.point_at(_, _, _) { Layout.new returned _ }
 
   model = read_model(source)

@@ -8,6 +8,7 @@ import ./org { is_within }
 import ./model { Entry, Expression, Model, Shift }
 import ./problem { Problem, problem }
 import ./shapes { Point }
+import ./sums { summed_points }
 
 const max_named_in_circle = 6
 
@@ -190,8 +191,8 @@ fn sources_of(model: Model, teams: [List<Size>], entry: Entry) -> List<Entry> {
     :rollup(source) => teams[entry.point.department].map(team => {
       Entry { variable: source, point: entry.point.moved(:department, team) }
     })
-    :sum(source, axes, listed) => {
-      points = model.dimensions.spread(model.variables[source].shape, entry.point, axes, listed)
+    :sum(source, spans) => {
+      points = summed_points(model.dimensions, model.variables[source].shape, spans, entry.point)
       points.map(point => Entry { variable: source, point })
     }
     :formula(expression) => {

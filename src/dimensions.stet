@@ -83,93 +83,33 @@ pub spec fn Dimensions.has_point(self, shape: Shape, point: Point) -> Bool {
   }
 }
 
-// Whether a sum along an axis takes in this position. `listed` are the departments that it names.
-pub spec fn Dimensions.is_summed(
-  self,
-  shape: Shape,
-  listed: [Size],
-  axis: Axis,
-  position: Size,
-) -> Bool {
-  if axis is not :department or listed.is_empty() { return @has_position(shape, axis, position) }
-  if shape.level is :teams {
-    any head in listed { @org.has_team_within(position, head) }
-  } else {
-    @org.is_outermost(position, listed)
-  }
+// The positions at which a value of this shape has entries, along one of its axes.
+pub fn Dimensions.positions(self, shape: Shape, axis: Axis) -> List<Size> {
+  proved require shape.has(axis)
+  claim every position: Size { result.has(position) == @has_position(shape, axis, position) }
+  claim result.all_distinct(position => position)
+
+  List.filled_by(@extent(shape, axis), rank => @position(shape, axis, rank))
 }
 
-// Whether `other` is at a summed position on the given axes, and at `point` on the rest.
-pub spec fn Dimensions.is_along(
-  self,
-  shape: Shape,
-  point: Point,
-  axes: [Axis],
-  listed: [Size],
-  other: Point,
-) -> Bool {
-  every axis: Axis {
-    if axes.has(axis) {
-      @is_summed(shape, listed, axis, other.on(axis))
-    } else {
-      other.on(axis) == point.on(axis)
-    }
-  }
-}
-
-// Returns every point of the shape that differs from `point` only on the given axes. If any
-// departments are listed, it keeps to the entries that they stand for.
-pub fn Dimensions.spread(
-  self,
-  shape: Shape,
-  point: Point,
-  axes: [Axis],
-  listed: [Size] = [],
-) -> List<Point> {
+// Returns every point of the shape that differs from `point` only on the given axes.
+pub fn Dimensions.spread(self, shape: Shape, point: Point, axes: [Axis]) -> List<Point> {
   require axes.all(axis => shape.has(axis))
-
-  // These are what a `sum` adds up, both in the model and in its cell.
   claim every other: Point {
-    result.has(other) == @is_along(shape, point, axes, listed, other)
+    result.has(other) == every axis: Axis {
+      if axes.has(axis) {
+        @has_position(shape, axis, other.on(axis))
+      } else {
+        other.on(axis) == point.on(axis)
+      }
+    }
   }
 
   claim result.all_distinct(other => other)
 
-  departments = @positions(shape, point, axes, listed, :department)
-  grades = @positions(shape, point, axes, listed, :grade)
-  months = @positions(shape, point, axes, listed, :month)
-  combinations(departments, grades, months)
-}
-
-// The positions that `spread` visits on one axis.
-fn Dimensions.positions(
-  self,
-  shape: Shape,
-  point: Point,
-  axes: [Axis],
-  listed: [Size],
-  axis: Axis,
-) -> List<Size> {
-  proved require shape.has(axis) or not axes.has(axis)
-  claim every position: Size {
-    result.has(position)
-      == if axes.has(axis) {
-        @is_summed(shape, listed, axis, position)
-      } else {
-        position == point.on(axis)
-      }
-  }
-
-  claim result.all_distinct(position => position)
-
-  if not axes.has(axis) { return [point.on(axis)] }
-  if axis is :department and not listed.is_empty() {
-    return if shape.level is :teams {
-      @org.teams_within_any(listed)
-    } else {
-      @org.outermost(listed)
-    }
-  }
-
-  List.filled_by(@extent(shape, axis), rank => @position(shape, axis, rank))
+  combinations(
+    if axes.has(:department) { @positions(shape, :department) } else { [point.department] },
+    if axes.has(:grade) { @positions(shape, :grade) } else { [point.grade] },
+    if axes.has(:month) { @positions(shape, :month) } else { [point.month] },
+  )
 }

@@ -78,7 +78,7 @@ fn Solution.calculate(self, model: Model, entry: Entry, id: Size) -> Number {
   match model.variables[entry.variable].definition {
     :given(input) => input.number_at(model.dimensions, entry.point) else fail Fault.not_given
     :formula(expression) => @evaluate(model, expression, entry.point)
-    :sum(_, _, _) | :rollup(_) => {
+    :sum(_, _) | :rollup(_) => {
       var total = number.of(0)
       sources = @dependencies.reads(id)
       for at, source in sources {

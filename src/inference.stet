@@ -3,9 +3,10 @@ import ./model { Expression, Model, Reference, Variable }
 import ./parser
 import ./problem { problem }
 import ./shapes { Axis, Shape }
+import ./sums { Span }
 
 pub fn read_model(source: Str) -> Model {
-  claim if succeeds { result.only_adds_up_teams() }
+  claim if succeeds { result.unlisted_totals_are_by_team() }
 
   var model = parser.parse(source)
   infer_shapes(edit model)
@@ -39,7 +40,7 @@ fn readers_of(model: Model) -> List<List<Size>> {
   for reader, variable in model.variables {
     match variable.definition {
       :given(_) => {}
-      :rollup(source) | :sum(source, _, _) => readers[source].push(reader)
+      :rollup(source) | :sum(source, _) => readers[source].push(reader)
       :formula(expression) => add_reader(edit readers, reader, expression)
     }
   }
@@ -56,7 +57,8 @@ fn shape_of_variable(model: Model, variable: Variable) -> Shape {
   match variable.definition {
     :given(input) => input.shape
     :rollup(source) => Shape { ..model.variables[source].shape, level: :rolled_up }
-    :sum(source, axes, _) => without_all(model.variables[source].shape, axes)
+    :sum(source, spans) =>
+      without_all(model.variables[source].shape, spans.map(span => span.axis()))
     :formula(expression) => shape_of(model, expression) else fail problem(
       variable.offset,
       "`{variable.name}` mixes a value by team with a rolled-up one; roll up both, or neither",
@@ -85,23 +87,18 @@ fn shape_of(model: Model, expression: Expression) -> Shape? {
 fn check_variable(model: Model, variable: Variable) {
   match variable.definition {
     :given(_) => {}
-    :rollup(source) => check_total(model.variables[source], [:department], variable.offset)
-    :sum(source, axes, []) => check_total(model.variables[source], axes, variable.offset)
-
-    // Only the outermost of the listed departments count, so the source may be rolled up.
-    :sum(source, axes, _) => for axis in axes {
-      demand_axis(model.variables[source], axis, variable.offset)
-    }
+    :rollup(source) => check_total(model.variables[source], [:all(:department)], variable.offset)
+    :sum(source, spans) => check_total(model.variables[source], spans, variable.offset)
     :formula(expression) => check_expression(model, expression)
   }
 }
 
-fn check_total(source: Variable, axes: [Axis], offset: Size) {
-  // A total over departments only ever adds up teams.
-  claim if succeeds and axes.has(:department) { source.shape.level is :teams }
+fn check_total(source: Variable, spans: [Span], offset: Size) {
+  // A total over all departments only ever adds up teams.
+  claim if succeeds and spans.has(:all(:department)) { source.shape.level is :teams }
 
-  for axis in axes { demand_axis(source, axis, offset) }
-  if axes.has(:department) and source.shape.level is not :teams {
+  for span in spans { demand_axis(source, span.axis(), offset) }
+  if spans.has(:all(:department)) and source.shape.level is not :teams {
     fail problem(
       offset,
       "`{source.name}` has subtotals already, so this would count departments along with their children",

@@ -3,6 +3,7 @@ import ./dimensions { Dimensions }
 import ./problem { problem }
 import ./reader { Reader }
 import ./shapes { Axis, Member }
+import ./sums { Span, Spans }
 
 // Reads a list such as `grade, month`.
 pub fn read_axes(edit input: Reader, dimensions: Dimensions) -> List<Axis> {
@@ -22,8 +23,8 @@ fn read_axis(edit input: Reader, dimensions: Dimensions, edit axes: List<Axis>) 
   axes.push(axis)
 }
 
-// Reads a sum's list, such as `Eng, grade, West`. Returns the axes to add up, and the departments.
-pub fn read_summed(edit input: Reader, dimensions: Dimensions) -> (List<Axis>, List<Size>) {
+// Reads a sum's list, such as `Eng, grade, West`. Any listed departments make the last span.
+pub fn read_spans(edit input: Reader, dimensions: Dimensions) -> Spans {
   var axes = List<Axis>(), listed = List<Size>(), department_offset: Size? = none
   loop {
     if Axis.from_name(input.peek().spelling()) is some(axis) {
@@ -36,14 +37,14 @@ pub fn read_summed(edit input: Reader, dimensions: Dimensions) -> (List<Axis>, L
     if not input.eat(",") { break }
   }
 
-  first = listed.first() else return (axes, [])
+  spans = axes.map(axis => Span.all(axis))
+  first = listed.first() else return spans
   if department_offset is some(offset) {
     name = dimensions.name(:department, first)
     fail problem(offset, "`department` means all of them, so it can't be listed with `{name}`")
   }
 
-  axes.push(:department)
-  (axes, listed)
+  spans + [:listed(listed)]
 }
 
 fn read_listed_department(edit input: Reader, dimensions: Dimensions) -> Size {

@@ -5,6 +5,7 @@ import ./model { Entry, Expression, Model, Operator }
 import ./problem { problem }
 import ./runs { runs_of }
 import ./shapes { Axis, Point, Shape }
+import ./sums { summed_points }
 
 // These are Excel's limits.
 const max_characters = 8192
@@ -48,9 +49,9 @@ fn Lowering.lower_definition(self, point: Point) -> Piece? {
   piece = match @model.variables[@host].definition {
     :given(_) => return none
     :formula(expression) => @lower(expression, point)
-    :sum(source, axes, listed) => {
-      points = @model.dimensions.spread(@model.variables[source].shape, point, axes, listed)
-      @total(source, points, axes)
+    :sum(source, spans) => {
+      points = summed_points(@model.dimensions, @model.variables[source].shape, spans, point)
+      @total(source, points, spans.map(span => span.axis()))
     }
     :rollup(source) => {
       teams = @model.dimensions.org.teams_within(point.department)

@@ -3,6 +3,7 @@ import ./fractions { Fraction }
 import ./model { Comparison, Entry, Expression, Extreme, Model, Operator, Rounding, Shift }
 import ./number { Number }
 import ./shapes { Member, Point }
+import ./sums { is_summed }
 
 part proofs/meaning
 
@@ -54,13 +55,13 @@ pub spec fn depends_on(model: Model, entry: Entry, source: Entry) -> Bool {
   match variable.definition {
     :given(_) => false
     :formula(expression) => mentions(model, expression, entry.point, source)
-    :sum(summed, axes, listed) => source.variable == summed
+    :sum(summed, spans) => source.variable == summed
       and summed < model.variables.size
-      and model.dimensions.is_along(
+      and is_summed(
+        model.dimensions,
         model.variables[summed].shape,
+        spans,
         entry.point,
-        axes,
-        listed,
         source.point,
       )
     :rollup(summed) => source.variable == summed
@@ -198,6 +199,6 @@ pub spec fn meets_definition(
     :given(input) => input.gives(model.dimensions, entry.point, value)
     :formula(expression) =>
       value_of(model, values, expression, entry.point) is some(exact) and value.is_worth(exact)
-    :sum(_, _, _) | :rollup(_) => total_of(values, ids) is some(exact) and value.is_worth(exact)
+    :sum(_, _) | :rollup(_) => total_of(values, ids) is some(exact) and value.is_worth(exact)
   }
 }

@@ -3,6 +3,7 @@ import ./dimensions { Dimensions }
 import ./inputs { Input }
 import ./number { Number }
 import ./shapes { Axis, Member, Point, Shape }
+import ./sums { Spans }
 
 pub data Model { dimensions: Dimensions, variables: List<Variable> }
 
@@ -24,11 +25,10 @@ pub data Variable {
 }
 
 // A total is always a whole definition, so that its cells are plain sums of another block's.
-// A sum that has `listed` departments has `:department` among its axes, and covers just those.
 pub type Definition =
   | given(Input)
   | formula(Expression)
-  | sum(source: Size, axes: List<Axis>, listed: List<Size>)
+  | sum(source: Size, spans: Spans)
   | rollup(source: Size)
 
 pub type Expression =
@@ -132,14 +132,12 @@ pub spec fn Model.is_same_entry(self, a: Entry, b: Entry) -> Bool {
   a.variable == b.variable and @variables[a.variable].shape.is_same_entry(a.point, b.point)
 }
 
-// Whether every total over departments is of a value by team, and so never of other subtotals,
-// unless it lists the departments.
-pub spec fn Model.only_adds_up_teams(self) -> Bool {
+// Whether every `rollup`, and every `sum` over all departments, is of a value by team, and so never
+// of other subtotals.
+pub spec fn Model.unlisted_totals_are_by_team(self) -> Bool {
   every variable in @variables {
     match variable.definition {
-      :sum(source, axes, listed) => if axes.has(:department) and listed.is_empty() {
-        @is_by_team(source)
-      }
+      :sum(source, spans) => if spans.has(:all(:department)) { @is_by_team(source) }
       :rollup(source) => @is_by_team(source)
       :given(_) | :formula(_) => true
     }

@@ -1,7 +1,7 @@
 // Reads a model's statements into variables. Their shapes are left for inference.
 import ./dimensions { Dimensions }
 import ./inputs { read_input }
-import ./lists { read_members, read_summed }
+import ./lists { read_members, read_spans }
 import ./model {
   Comparison, Definition, Expression, Extreme, Model, Operator, Reference, Role, Rounding, Shift,
   Variable,
@@ -171,8 +171,7 @@ fn Parser.read_total(edit self, edit input: Reader, function: Token) -> Definiti
   source = @read_source(edit input)
   if function.text == "rollup" { return :rollup(source) }
   if not input.eat(",") { fail input.expected("`,` and the dimensions to add up") }
-  (axes, listed) = read_summed(edit input, @dimensions)
-  :sum(source, axes, listed)
+  :sum(source, read_spans(edit input, @dimensions))
 }
 
 fn Parser.read_arguments(edit self, edit input: Reader, function: Token) -> Expression {

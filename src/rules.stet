@@ -46,7 +46,7 @@ pub proof fn a_total_never_overlaps(compiled: Compiled, total: Entry, upper: Ent
   spec model = compiled.model
 
   require depends_on(model, total, upper), depends_on(model, total, lower)
-  require model.variables[total.variable].definition is :sum(_, _, _) | :rollup(_)
+  require model.variables[total.variable].definition is :sum(_, _) | :rollup(_)
 
   claim upper.point.department == lower.point.department
     or not is_within(
@@ -63,12 +63,12 @@ pub proof fn a_total_never_overlaps(compiled: Compiled, total: Entry, upper: Ent
 pub proof fn a_listed_team_counts_once(
   dimensions: Dimensions,
   shape: Shape,
-  listed: [Size],
+  listed: List<Size>,
   team: Size,
   a: Size,
   b: Size,
 ) {
-  require not listed.is_empty(), dimensions.org.has_team(team)
+  require dimensions.org.has_team(team)
 
   spec is_listed = any head in listed { is_within(dimensions.org.departments, team, head) }
   claim if is_listed {
@@ -89,11 +89,11 @@ pub proof fn a_listed_team_counts_once(
 spec fn covers(
   dimensions: Dimensions,
   shape: Shape,
-  listed: [Size],
+  listed: List<Size>,
   summed: Size,
   team: Size,
 ) -> Bool {
-  dimensions.is_summed(shape, listed, :department, summed)
+  Span.listed(listed).takes_in(dimensions, shape, summed)
     and is_within(dimensions.org.departments, team, summed)
 }
 
@@ -162,12 +162,24 @@ pub proof fn an_entry_has_its_own_cell(
 // Rule 9: sums whose lists differ only in their order add up the same entries.
 pub proof fn a_lists_order_is_ignored(model: Model, a: Entry, b: Entry, source: Entry) {
   require model.has_entry(a), model.has_entry(b), a.point == b.point
-  claim if model.variables[a.variable].definition is :sum(summed, axes, listed)
-      and model.variables[b.variable].definition is :sum(other_summed, other_axes, other_listed)
+  claim if model.variables[a.variable].definition is :sum(summed, spans)
+      and model.variables[b.variable].definition is :sum(other_summed, other_spans)
       and summed == other_summed
-      and is_permutation(axes, other_axes)
-      and is_permutation(listed, other_listed) {
+      and are_among(spans, other_spans)
+      and are_among(other_spans, spans) {
     depends_on(model, a, source) == depends_on(model, b, source)
+  }
+}
+
+// Whether each span is one of the others, but for the order of any departments that it lists.
+spec fn are_among(spans: [Span], others: [Span]) -> Bool {
+  every span in spans {
+    any other in others {
+      span == other
+        or (span is :listed(heads)
+          and other is :listed(other_heads)
+          and is_permutation(heads, other_heads))
+    }
   }
 }
 

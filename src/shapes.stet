@@ -4,7 +4,7 @@ import ./meaning { chosen_point }
 pub type Axis = department | grade | month
 
 // A value by `teams` has an entry for each team. One that's `rolled_up` has an entry for every
-// department, so its entries overlap and must never be added together.
+// department, so a total must never add one of its entries to another that's below it.
 pub type Level = absent | teams | rolled_up
 
 pub data Shape { level: Level = :absent, has_grade: Bool = false, has_month: Bool = false }
