@@ -23,6 +23,12 @@ spec fn is_kept(compiled: Compiled, edits: [Edit], named: Entry?, number: Number
     or any change in edits { change.entry == entry and change.number == number }
 }
 
+spec fn all_have_a_number(replies: [Reply], index: Size) -> Bool {
+  every reply in replies {
+    reply.change_to(index) is none | some(:number(_)) and not reply.has_empty_input_at(index)
+  }
+}
+
 // Returns the edits in the order of the sent cells, or fails with every reason to refuse them.
 pub fn merge(compiled: Compiled, sent: Sent, replies: [Reply]) -> List<Edit> {
   spec named = sent.entries_in(compiled.model)
@@ -33,10 +39,14 @@ pub fn merge(compiled: Compiled, sent: Sent, replies: [Reply]) -> List<Edit> {
   }
 
   claim if succeeds {
+    every index in 0..sent.fields.size { all_have_a_number(replies, index) }
+  }
+
+  claim if succeeds {
     every index in 0..sent.fields.size {
       every reply in replies {
-        if reply.change_to(index) is some(change) {
-          change is :number(number) and is_kept(compiled, result, named[index], number)
+        if reply.change_to(index) is some(:number(number)) {
+          is_kept(compiled, result, named[index], number)
         }
       }
     }
@@ -56,13 +66,6 @@ pub fn merge(compiled: Compiled, sent: Sent, replies: [Reply]) -> List<Edit> {
   var edits = List<Edit>(), reasons = replies.filter_map(reply => moved_label(reply))
   entries = sent.entries_in(compiled.model)
   for index, field in sent.fields {
-    // An empty input's later cells add no reason, but its first has already added one.
-    invariant if reasons.is_empty() {
-      every done in 0..index {
-        every reply in replies { reply.change_to(done) is none | some(:number(_)) }
-      }
-    }
-
     invariant if reasons.is_empty() {
       every done in 0..index {
         every reply in replies {
@@ -101,42 +104,34 @@ fn missing_numbers(
   index: Size,
   entry: Entry?,
 ) -> List<Text> {
-  claim if result.is_empty() {
-    every reply in replies {
-      reply.change_to(index) is none | some(:number(_))
-        or (index > 0 and reply.change_to(index - 1) is some(:all_empty))
-    }
-  }
+  claim if result.is_empty() { all_have_a_number(replies, index) }
 
   field = sent.fields[index]
   var reasons = List<Text>()
   for reply in replies {
-    match reply.change_to(index) {
-      some(:no_number) =>
-        reasons.push("{describe(compiled, field, entry)} has no number in {reply.name}")
-      some(:all_empty) if not follows_an_empty_cell(sent, reply, index) =>
-        reasons.push(all_empty(field, reply))
-      else => {}
+    if reply.has_empty_input_at(index) { reasons.push(all_empty(field, reply)) }
+    if reply.change_to(index) is some(:no_number) {
+      reasons.push("{describe(compiled, field, entry)} has no number in {reply.name}")
     }
   }
 
   reasons
 }
 
-fn offers_for(replies: [Reply], field: Size) -> List<Offer> {
+fn offers_for(replies: [Reply], index: Size) -> List<Offer> {
   claim every offer in result {
-    any reply in replies { reply.change_to(field) == :number(offer.number) }
+    any reply in replies { reply.change_to(index) == :number(offer.number) }
   }
 
   claim every reply in replies {
-    if reply.change_to(field) is some(:number(number)) {
+    if reply.change_to(index) is some(:number(number)) {
       any offer in result { offer.number == number }
     }
   }
 
   var offers = List<Offer>()
   for reply in replies {
-    if reply.change_to(field) is some(:number(number)) {
+    if reply.change_to(index) is some(:number(number)) {
       offers.push(Offer { workbook: reply.name, number })
     }
   }
@@ -173,13 +168,6 @@ pub proof fn order_is_ignored(sent: Number, current: Number?, offers: [Offer], s
 fn moved_label(reply: Reply) -> Text? {
   :moved(at, label) = reply.inputs else return none
   "the label `{label}` isn't at {at.full_name()} in {reply.name}; were rows sorted or inserted?"
-}
-
-// An empty input is only reported once, at its first cell.
-fn follows_an_empty_cell(sent: Sent, reply: Reply, field: Size) -> Bool {
-  field > 0
-    and sent.fields[field - 1].labels.input == sent.fields[field].labels.input
-    and reply.change_to(field - 1) is some(:all_empty)
 }
 
 fn all_empty(first: Field, reply: Reply) -> Text {

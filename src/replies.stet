@@ -6,13 +6,19 @@ import ./number { Number }
 import ./saved { Grid, Saved }
 import ./sent { Field, Sent }
 
-// `all_empty` is for each cell of an input that has no row labels and nothing in its cells. Its row
-// may have moved, and there's no label to show that.
-pub type Change = number(Number) | no_number | all_empty
+pub type Change = number(Number) | no_number
 
-// Changes are found by their position in the sent fields. Once a label has moved, there's no
-// telling which entry a cell belongs to.
-pub type Inputs = changed(Map<Size, Change>) | moved(at: Address, label: Text)
+// An input cell is known by its index in `Sent.fields`.
+pub data Changes {
+  cells: Map<Size, Change> = Map(),
+
+  // The first cell of each input that has no row labels, and nothing in any cell. Its row may have
+  // moved, with no label to show that, so its cells don't count as changed to 0.
+  empty_inputs: Set<Size> = Set(),
+}
+
+// Once a label has moved, there's no telling which entry a cell belongs to.
+pub type Inputs = changed(Changes) | moved(at: Address, label: Text)
 
 // A number that isn't collected, or a sheet that can't be searched for them.
 pub type Warning = over_formula(Address) | stray(Address) | missing(Role)
@@ -57,15 +63,31 @@ spec fn is_all_empty(sent: Sent, grid: Grid, field: Field) -> Bool {
   }
 }
 
-// An input cell has a change unless it holds the number that was sent.
+// An input cell has a change unless it holds the number that was sent, or its whole input is empty.
 spec fn is_change(change: Change?, sent: Sent, grid: Grid, field: Field) -> Bool {
-  if is_all_empty(sent, grid, field) { return change is some(:all_empty) }
+  if is_all_empty(sent, grid, field) { return change is none }
   returned = grid.cell(field.at).number()
   match change {
     none => returned == field.number
     some(:no_number) => returned is none
     some(:number(number)) => returned == number and number != field.number
-    some(:all_empty) => false
+  }
+}
+
+// Whether these are cells of empty inputs, and each empty input has one of them.
+spec fn are_empty_inputs(indexes: Set<Size>, sent: Sent, grid: Grid) -> Bool {
+  every index, field in sent.fields {
+    if is_all_empty(sent, grid, field) {
+      has_cell_of(sent, indexes, field.labels.input)
+    } else {
+      not indexes.has(index)
+    }
+  }
+}
+
+spec fn has_cell_of(sent: Sent, indexes: Set<Size>, input: Text) -> Bool {
+  any index in indexes {
+    index < sent.fields.size and sent.fields[index].labels.input == input
   }
 }
 
@@ -73,31 +95,73 @@ fn compare(sent: Sent, grid: Grid) -> Inputs {
   claim (result is :changed(_)) == every label in sent.labels { grid.label(label.0) == label.1 }
 
   claim if result is :changed(changes) {
-    every index, field in sent.fields { is_change(changes.get(index), sent, grid, field) }
+    every index, field in sent.fields { is_change(changes.cells.get(index), sent, grid, field) }
   }
+
+  claim if result is :changed(changes) { are_empty_inputs(changes.empty_inputs, sent, grid) }
 
   for (at, label) in sent.labels {
     if grid.label(at) != label { return :moved(at, label) }
   }
 
   filled = filled_inputs(sent, grid)
+  :changed(Changes {
+    cells: changed_cells(sent, grid, filled),
+    empty_inputs: empty_inputs(sent, filled),
+  })
+}
+
+fn changed_cells(sent: Sent, grid: Grid, filled: Set<Text>) -> Map<Size, Change> {
+  proved require every field in sent.fields {
+    is_in_empty_input(field, filled) == is_all_empty(sent, grid, field)
+  }
+
+  claim every index, field in sent.fields { is_change(result.get(index), sent, grid, field) }
+
   var changes = Map<Size, Change>()
   for index, field in sent.fields {
     invariant every done, _ in changes { done < index }
     invariant every done in 0..index { is_change(changes.get(done), sent, grid, sent.fields[done]) }
 
-    if field.labels.down.is_empty() and not filled.has(field.labels.input) {
-      changes[index] = :all_empty
-      continue
-    }
-
+    if is_in_empty_input(field, filled) { continue }
     match grid.cell(field.at).number() {
       some(number) => if number != field.number { changes[index] = :number(number) }
       none => changes[index] = :no_number
     }
   }
 
-  :changed(changes)
+  changes
+}
+
+// Returns the first cell of each.
+fn empty_inputs(sent: Sent, filled: Set<Text>) -> Set<Size> {
+  claim every index, field in sent.fields {
+    if is_in_empty_input(field, filled) {
+      has_cell_of(sent, result, field.labels.input)
+    } else {
+      not result.has(index)
+    }
+  }
+
+  var names = Set<Text>(), firsts = Set<Size>()
+  for index, field in sent.fields {
+    invariant every name in names { has_cell_of(sent, firsts, name) }
+    invariant every first in firsts {
+      first < index and is_in_empty_input(sent.fields[first], filled)
+    }
+
+    invariant every done in sent.fields[..index] {
+      if is_in_empty_input(done, filled) { names.has(done.labels.input) }
+    }
+
+    if is_in_empty_input(field, filled) and names.add(field.labels.input) { firsts.add(index) }
+  }
+
+  firsts
+}
+
+fn is_in_empty_input(field: Field, filled: Set<Text>) -> Bool {
+  field.labels.down.is_empty() and not filled.has(field.labels.input)
 }
 
 // The names of the inputs that have something in any of their cells.
@@ -116,7 +180,11 @@ fn filled_inputs(sent: Sent, grid: Grid) -> Set<Text> {
   names
 }
 
-pub fn Reply.change_to(self, field: Size) -> read Change? {
+pub fn Reply.change_to(self, index: Size) -> read Change? {
   :changed(changes) = @inputs else return none
-  changes.get(field)
+  changes.cells.get(index)
+}
+
+pub fn Reply.has_empty_input_at(self, index: Size) -> Bool {
+  @inputs is :changed(changes) and changes.empty_inputs.has(index)
 }

@@ -10,7 +10,7 @@ fn reply_to(typing: Str) -> Reply {
 test "notes, retyped numbers and binary noise aren't changes" {
   reply = reply_to("Inputs!F5=why Inputs!G5=7 Results!F5=7 Inputs!C5=4.0000000000000009 Inputs!D6=")
   warnings = ["Inputs!G5", "Results!F5"].map(name => Warning.stray(cell_named(name)))
-  expect reply == Reply { name: "a.xlsx", inputs: :changed(Map()), warnings }
+  expect reply == Reply { name: "a.xlsx", inputs: :changed(Changes {}), warnings }
 }
 
 test "an input may be changed, emptied or given text" {
@@ -20,7 +20,12 @@ test "an input may be changed, emptied or given text" {
     (14, :no_number),
   ]
   expect reply_to("Inputs!C5=-3 Inputs!C6= Inputs!E15=soon").inputs
-    == :changed(Map.of_pairs(changes))
+    == :changed(Changes { cells: Map.of_pairs(changes) })
+}
+
+test "an empty input with no row labels is noted once, and its cells aren't changes" {
+  expect reply_to("Inputs!C11= Inputs!D11= Inputs!E11=").inputs
+    == :changed(Changes { empty_inputs: Set.of([Size(9)]) })
 }
 
 test "the first label that isn't in its cell is named" {
@@ -44,7 +49,7 @@ test "a formula gets no warning, and nor do the numbers that moved with their la
 
 test "a workbook needs its inputs, but not its results" {
   sent = Sent.read(workbook_of(small_with("a = 1")))
-  expect read_reply(sent, "a", workbook_of(small)).inputs == :changed(Map())
+  expect read_reply(sent, "a", workbook_of(small)).inputs == :changed(Changes {})
   expect read_reply(sent, "a", workbook_of("a = 1")) fails Damage {
     message: "it has no Inputs sheet",
   }
