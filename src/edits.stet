@@ -1,18 +1,26 @@
 // Merges the returned workbooks' changes with each other, and with the model's own.
+import ./address { Address }
 import ./compiler { Compiled }
 import ./model { Entry }
 import ./number { Number }
 import ./replies { Reply }
-import ./report { as_shown }
-import ./sent { Field, Sent }
+import ./sent { Sent }
 
 pub data Edit { entry: Entry, number: Number, workbooks: List<Text> }
 
-// A line for each thing that the planner has to settle.
-pub data Refused { reasons: List<Text> }
-
 // A new number for a cell.
-type Offer { workbook: Text, number: Number }
+pub data Offer { workbook: Text, number: Number }
+
+// Something that the planner has to settle. `index` is a cell's in `Sent.fields`, and `entry` is
+// the one that its labels name, if the model still has it.
+pub type Reason =
+  | moved_label(at: Address, label: Text, workbook: Text)
+  | empty_input(index: Size, workbook: Text)
+  | no_number(index: Size, entry: Entry?, workbook: Text)
+  | clash(index: Size, entry: Entry?, offers: List<Offer>)
+  | gone(index: Size, offers: List<Offer>)
+
+pub data Refused { reasons: List<Reason> }
 
 type Verdict = skipped | accepted(Number) | clashes | gone
 
@@ -77,7 +85,7 @@ pub fn merge(compiled: Compiled, sent: Sent, replies: [Reply]) -> List<Edit> {
     }
 
     entry = entries[index]
-    reasons.append(missing_numbers(compiled, sent, replies, index, entry))
+    reasons.append(missing_numbers(replies, index, entry))
     offers = offers_for(replies, index)
     current = current_number(compiled, entry)
     match judge(field.number, current, offers) {
@@ -87,8 +95,8 @@ pub fn merge(compiled: Compiled, sent: Sent, replies: [Reply]) -> List<Edit> {
         number,
         workbooks: offers.map(offer => offer.workbook),
       })
-      :clashes => reasons.push(clash(compiled, field, entry, offers))
-      :gone => reasons.push(gone(compiled, field, offers))
+      :clashes => reasons.push(:clash(index, entry, offers))
+      :gone => reasons.push(:gone(index, offers))
     }
   }
 
@@ -96,22 +104,20 @@ pub fn merge(compiled: Compiled, sent: Sent, replies: [Reply]) -> List<Edit> {
   edits
 }
 
+fn moved_label(reply: Reply) -> Reason? {
+  :moved(at, label) = reply.inputs else return none
+  :moved_label(at, label, reply.name)
+}
+
 // A reason for each workbook that has no number in this cell.
-fn missing_numbers(
-  compiled: Compiled,
-  sent: Sent,
-  replies: [Reply],
-  index: Size,
-  entry: Entry?,
-) -> List<Text> {
+fn missing_numbers(replies: [Reply], index: Size, entry: Entry?) -> List<Reason> {
   claim if result.is_empty() { all_have_a_number(replies, index) }
 
-  field = sent.fields[index]
-  var reasons = List<Text>()
+  var reasons = List<Reason>()
   for reply in replies {
-    if reply.has_empty_input_at(index) { reasons.push(all_empty(field, reply)) }
+    if reply.has_empty_input_at(index) { reasons.push(:empty_input(index, reply.name)) }
     if reply.change_to(index) is some(:no_number) {
-      reasons.push("{describe(compiled, field, entry)} has no number in {reply.name}")
+      reasons.push(:no_number(index, entry, reply.name))
     }
   }
 
@@ -163,57 +169,4 @@ fn judge(sent: Number, current: Number?, offers: [Offer]) -> Verdict {
 pub proof fn order_is_ignored(sent: Number, current: Number?, offers: [Offer], shuffled: [Offer]) {
   require is_permutation(offers, shuffled)
   claim judge(sent, current, offers) == judge(sent, current, shuffled)
-}
-
-fn moved_label(reply: Reply) -> Text? {
-  :moved(at, label) = reply.inputs else return none
-  "the label `{label}` isn't at {at.full_name()} in {reply.name}; were rows sorted or inserted?"
-}
-
-fn all_empty(first: Field, reply: Reply) -> Text {
-  "`{first.labels.input}` at {first.at.full_name()} is all empty in {reply.name}; was a row inserted "
-    + "or deleted? If you mean zero, type 0"
-}
-
-fn clash(compiled: Compiled, field: Field, entry: Entry?, offers: [Offer]) -> Text {
-  var all = copy offers
-  if current_number(compiled, entry) is some(number) and number != field.number {
-    all.push(Offer { workbook: "the model", number })
-  }
-
-  "{describe(compiled, field, entry)} has different new numbers: {listed(compiled, entry, all)}"
-}
-
-fn gone(compiled: Compiled, field: Field, offers: [Offer]) -> Text {
-  "{describe(compiled, field, none)} is no longer an input's entry in the model, but has a new "
-    + "number: {listed(compiled, none, offers)}"
-}
-
-// As in "hires[Apps, 2027-02] at Inputs!D6".
-fn describe(compiled: Compiled, field: Field, entry: Entry?) -> Text {
-  name = entry.map(found => compiled.model.describe(found)) else field.labels.text()
-  "{name} at {field.at.full_name()}"
-}
-
-// As in "3 in apps.xlsx, 4 in sales.xlsx".
-fn listed(compiled: Compiled, entry: Entry?, offers: [Offer]) -> Text {
-  offers
-    .map(offer => {
-      number =
-        entry.map(found => as_shown(compiled, found, offer.number)) else offer.number.exact_text()
-      "{number} in {offer.workbook}"
-    })
-    .join(", ")
-}
-
-// A line for each edit, and then their count.
-pub fn summary(compiled: Compiled, edits: [Edit]) -> Text {
-  var text = ""
-  for Edit { entry, number, workbooks } in edits {
-    before = as_shown(compiled, entry, compiled.value(entry))
-    after = as_shown(compiled, entry, number)
-    text.add("{compiled.model.describe(entry)}: {before} -> {after} ({workbooks.join(", ")})\n")
-  }
-
-  text + "{edits.size.with_noun("edit", "edits")}\n"
 }

@@ -3,6 +3,7 @@ import ./compiler { compile }
 import ./copies { workbook_of }
 import ./replies { read_reply }
 import ./samples { ending_with, every_shape }
+import ./wording
 
 // `hires` is in C5:D8, with Junior's rows above Senior's, and `bonus` is in C12.
 const plan = """
@@ -13,16 +14,20 @@ const plan = """
   input bonus = 10%
   """
 
-// The workbooks are named w0, w1 and so on.
-fn merged(model: Str, typings: [Str]) -> List<Text> {
-  (compiled, sent) = (compile(model), Sent.read(workbook_of(plan)))
+// Returns the lines that report the edits, or the refusal. The workbooks are named w0, w1 and so
+// on.
+fn merged(model: Str, typings: [Str], sent_model: Str = plan) -> List<Text> {
+  (compiled, sent) = (compile(model), Sent.read(workbook_of(sent_model)))
   var replies = List<Reply>()
   for at, typing in typings {
-    replies.push(read_reply(sent, "w{at}", workbook_of(plan, typing)))
+    replies.push(read_reply(sent, "w{at}", workbook_of(sent_model, typing)))
   }
 
-  edits = merge(compiled, sent, replies) catch e { return e.reasons }
-  summary(compiled, edits).lines().map(line => "{line}")
+  edits = merge(compiled, sent, replies) catch e {
+    return e.reasons.map(reason => wording.refusal(compiled, sent, reason))
+  }
+
+  wording.summary(compiled, edits).lines().map(line => "{line}")
 }
 
 test "edits are listed row by row, with each workbook that made them" {
@@ -74,22 +79,14 @@ test "every reason to refuse is given at once" {
 
 test "an empty input is reported once for each workbook, at its first cell, and offers no zeros" {
   source = ending_with("input x[grade] = 1")
-  sent = Sent.read(workbook_of(source))
   emptied = "Inputs!C9= Inputs!D9="
-  typings: List<(Str, Str)> = [
-    ("a", emptied),
-    ("b", "Inputs!C5=tbd Inputs!C9=tbd Inputs!D9=5"),
-    ("c", emptied),
-  ]
-  replies = typings.map(((name, typing)) => read_reply(sent, name, workbook_of(source, typing)))
   advice = "was a row inserted or deleted? If you mean zero, type 0"
-  reasons: List<Text> = [
-    "first at Inputs!C5 has no number in b",
-    "`x` at Inputs!C9 is all empty in a; {advice}",
-    "x[G] at Inputs!C9 has no number in b",
-    "`x` at Inputs!C9 is all empty in c; {advice}",
+  expect merged(source, [emptied, "Inputs!C5=tbd Inputs!C9=tbd Inputs!D9=5", emptied], source) == [
+    "first at Inputs!C5 has no number in w1",
+    "`x` at Inputs!C9 is all empty in w0; {advice}",
+    "x[G] at Inputs!C9 has no number in w1",
+    "`x` at Inputs!C9 is all empty in w2; {advice}",
   ]
-  expect merge(compile(source), sent, replies) fails Refused { reasons: reasons }
 }
 
 test "no row or column that's inserted or deleted in a copy makes up an edit, or loses one" {

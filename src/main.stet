@@ -14,6 +14,7 @@ import ./replies { Reply, read_reply }
 import ./report
 import ./revision { Miswritten, revise }
 import ./sent { Sent }
+import ./wording
 
 // Rule 6 in NOTES.md: nothing is saved unless the model has compiled and passed its audit.
 claim before io.save(_, _, _) { compile returned _ }
@@ -180,7 +181,7 @@ fn read_returned(sent: Sent, file: cli.File, out: cli.File?) -> Reply {
   bytes = read_workbook(file, out)
   reply = read_reply(sent, file.text(), bytes) catch damage { fail unusable(file, damage) }
   for warning in reply.warnings {
-    io.print_error("headcount: warning: {warning.message(reply.name)}")
+    io.print_error("headcount: warning: {wording.warning(warning, reply.name)}")
   }
 
   reply
@@ -201,7 +202,8 @@ fn collect(model: cli.File, returned: [cli.File], options: Collect) {
 
   compiled = compile_source(model, source)
   merged = merge(compiled, sent, replies) catch refused {
-    fail Failure { exit: :refused, lines: refused.reasons.map(reason => "headcount: {reason}") }
+    lines = refused.reasons.map(reason => "headcount: {wording.refusal(compiled, sent, reason)}")
+    fail Failure { exit: :refused, lines }
   }
 
   text = revise(source, compiled, merged) catch e {
@@ -213,7 +215,7 @@ fn collect(model: cli.File, returned: [cli.File], options: Collect) {
   }
 
   if options.out is some(out) { save(out, text) }
-  print(edits.summary(compiled, merged))
+  print(wording.summary(compiled, merged))
 }
 
 fn run(command: Command) {

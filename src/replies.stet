@@ -47,16 +47,6 @@ pub fn read_reply(sent: Sent, name: Str, bytes: [u8]) -> Reply {
   Reply { name, inputs, warnings }
 }
 
-pub fn Warning.message(self, workbook: Str) -> Text {
-  (at, why) = match self {
-    :over_formula(cell) => (cell, "was typed over a formula")
-    :stray(cell) => (cell, "is outside the input cells")
-    :missing(sheet) => return "{workbook} has no {sheet.sheet} sheet to check for typed numbers"
-  }
-
-  "the number at {at.full_name()} in {workbook} {why}, and isn't collected"
-}
-
 spec fn is_all_empty(sent: Sent, grid: Grid, field: Field) -> Bool {
   field.labels.down.is_empty() and every other in sent.fields {
     if other.labels.input == field.labels.input { grid.cell(other.at).value is :blank }
