@@ -1,6 +1,7 @@
 // Merges the returned workbooks' changes with each other, and with the model's own.
 import ./address { Address }
 import ./compiler { Compiled }
+import ./matching { entries_in }
 import ./model { Entry }
 import ./number { Number }
 import ./replies { Reply }
@@ -39,7 +40,7 @@ spec fn all_have_a_number(replies: [Reply], index: Size) -> Bool {
 
 // Returns the edits in the order of the sent cells, or fails with every reason to refuse them.
 pub fn merge(compiled: Compiled, sent: Sent, replies: [Reply]) -> List<Edit> {
-  spec named = sent.entries_in(compiled.model)
+  spec named = entries_in(compiled.model, sent)
 
   // Rule 8 in NOTES.md: no change is lost silently.
   claim if succeeds {
@@ -72,7 +73,7 @@ pub fn merge(compiled: Compiled, sent: Sent, replies: [Reply]) -> List<Edit> {
   }
 
   var edits = List<Edit>(), reasons = replies.filter_map(reply => moved_label(reply))
-  entries = sent.entries_in(compiled.model)
+  entries = entries_in(compiled.model, sent)
   for index, field in sent.fields {
     invariant if reasons.is_empty() {
       every done in 0..index {

@@ -4,11 +4,10 @@ import ./address { Address }
 import ./blocks { first_block_row, gap_rows, label_columns, label_rows }
 import ./damage { Damage, damage }
 import ./generation { label_column, sheet_title, value_heading }
-import ./layout { axes_down, axis_across }
-import ./model { Entry, Model, Role }
+import ./model { Role }
 import ./number { Number }
 import ./saved { Grid, Saved }
-import ./shapes { Axis, Point }
+import ./shapes { Axis }
 import ./tokens { is_month, spell_name }
 
 // What the sheet calls an input cell. `down` has its row's labels from left to right, and `across`
@@ -225,33 +224,4 @@ pub fn Labels.text(self) -> Text {
   }
 
   if names.is_empty() { @input } else { "{@input}[{names.join(", ")}]" }
-}
-
-// For each field, the entry of an input that its labels name in this model, if it has one.
-pub fn Sent.entries_in(self, model: Model) -> List<Entry?> {
-  var inputs = Map<Text, Size>()
-  for position, variable in model.variables {
-    if variable.role is :input { inputs[variable.name] = position }
-  }
-
-  @fields.map(field => field.labels.entry_of(model, try inputs.get(field.labels.input)))
-}
-
-fn Labels.entry_of(self, model: Model, variable: Size) -> Entry? {
-  shape = model.variables[variable].shape
-  if @down.map(((axis, _)) => axis) != axes_down(shape) { return none }
-
-  var named = copy @down, point = Point {}
-  match axis_across(shape) {
-    some(axis) => named.push((axis, @across else value_heading))  // A lone grade may be named that.
-    none => if @across is not none { return none }
-  }
-
-  for (axis, name) in named {
-    member = try model.dimensions.member(name)
-    if member.axis != axis or model.dimensions.is_group(member) { return none }
-    point = point.moved(axis, member.position)
-  }
-
-  Entry { variable, point }
 }

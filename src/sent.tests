@@ -1,5 +1,6 @@
 import ./compiler { compile }
 import ./copies { renamed, workbook_of }
+import ./matching { entries_in }
 import ./samples { ending_with, every_shape, small }
 
 test "the labels of each input cell name its own entry, whatever the members are called" {
@@ -11,7 +12,7 @@ test "the labels of each input cell name its own entry, whatever the members are
   expect sent.fields.map(field => field.at)
     == compiled.layout.cells(compiled.model).sorted_by(at => (at.row, at.column))
 
-  for index, found in sent.entries_in(compiled.model) {
+  for index, found in entries_in(compiled.model, sent) {
     (entry, field) = (found else panic("the model hasn't changed"), sent.fields[index])
     expect compiled.layout.cell(compiled.model, entry) == field.at
     expect compiled.value(entry) == field.number
@@ -26,29 +27,6 @@ test "the labels of each input cell name its own entry, whatever the members are
   }
 
   expect sent.labels == labels
-}
-
-// What each cell of `input x[department, grade]`, for A and B and one grade, is in a later model.
-fn found_in(later: Str) -> Text {
-  sent = Sent.read(workbook_of("departments A, B\ngrades G\ninput x[department, grade] = 0"))
-  model = compile(later.replace(" / ", "\n")).model
-  sent.entries_in(model).map(found => found.map(entry => model.describe(entry)) else "-").join(" ")
-}
-
-test "an entry is found in a later model only if that has the same one" {
-  x = "input x[department, grade] = 0"
-  expect found_in("departments C, B, A / grades F, G / input y = 1 / {x}") == "x[A, G] x[B, G]"
-  expect found_in("departments A, {each("C", "B(C)")} / grades G / {x}") == "x[A, G] -"
-  expect found_in("departments A / grades G, B / {x}") == "x[A, G] -"
-
-  other = each(
-    "input y[department, grade] = 0 / x = y",
-    "input x[department] = 0",
-    "input x[grade] = 0",
-    "input x[department, month] = 0",
-    "input x[department, grade, month] = 0",
-  )
-  expect found_in("departments A, B / grades G / months 2027-01 .. 2027-01 / {other}") == "- -"
 }
 
 test "notes beside the blocks are neither labels nor fields" {
