@@ -39,6 +39,13 @@ pub fn generate(source: Str, model: Model, layout: Layout, solution: Solution) -
   take generator.workbook
 }
 
+// Reads back a block's title, such as "hires (line 7)".
+pub fn name_in_title(title: Str) -> Str? {
+  (name, rest) = title.cut_text(" (line ")
+  _ = try (try (try rest).strip_suffix(")")).to_u64()
+  name
+}
+
 type LabelTooLong {}
 
 fn Generator.put_label(edit self, at: Address, text: Str, style: Style) {

@@ -1,10 +1,10 @@
 // How a returned workbook differs from the one that was sent.
 import ./address { Address }
-import ./damage { damage }
 import ./model { Role }
 import ./number { Number }
 import ./saved { Grid, Saved }
 import ./sent { Field, Sent }
+import ./sheets { no_inputs_sheet }
 
 pub type Change = number(Number) | no_number
 
@@ -27,7 +27,7 @@ pub data Reply { name: Text, inputs: Inputs, warnings: List<Warning> }
 
 pub fn read_reply(sent: Sent, name: Str, bytes: [u8]) -> Reply {
   saved = Saved.open(bytes)
-  if sent.sheets.has(:input) and not saved.has(:input) { fail damage("it has no Inputs sheet") }
+  if sent.sheets.has(:input) and not saved.has(:input) { fail no_inputs_sheet() }
 
   grid = saved.inputs()
   inputs = compare(sent, grid)

@@ -153,9 +153,13 @@ pub fn Saved.each_cell<E>(self, sheet: Role, visit: fn(Address, SavedCell) fails
 
 // Whether a sheet with another name has such text. Those sheets don't have to be readable.
 pub fn Saved.has_text_elsewhere(self, is_wanted: fn(Str) -> Bool) -> Bool {
+  // These sheets have no role. One is only needed for the cells' addresses and for a Damage's
+  // message, and both are dropped here.
+  any_role = Role.input
+
   var is_found = false
   for path in @other_paths {
-    @each_cell_in(path, :input, (_, cell) => {
+    @each_cell_in(path, any_role, (_, cell) => {
       if cell.value is :text(text) and is_wanted(text) { is_found = true }
     }) catch Damage(_) {}
   }

@@ -1,13 +1,14 @@
-// The workbook that was sent out. Its model may have changed since, so its input cells are found by
-// their labels alone.
+// Reads the workbook that was sent out: its input cells, their labels, and where its formulas are.
+// Its model may have changed since, so the blocks are found from the sheet alone.
 import ./address { Address }
 import ./blocks { first_block_row, gap_rows, label_columns, label_rows }
 import ./damage { Damage, damage }
-import ./generation { label_column, sheet_title, value_heading }
+import ./generation { label_column, name_in_title, sheet_title, value_heading }
 import ./model { Role }
 import ./number { Number }
 import ./saved { Grid, Saved }
 import ./shapes { Axis }
+import ./sheets { sheets_as_built }
 import ./tokens { is_month, spell_name }
 
 // What the sheet calls an input cell. `down` has its row's labels from left to right, and `across`
@@ -27,46 +28,13 @@ pub type Sent {
 
 pub fn Sent.read(bytes: [u8]) -> Sent {
   saved = Saved.open(bytes)
-  present = Role.all.filter(sheet => saved.has(sheet))
-  if present.is_empty() or has_lost_its_inputs(saved) { fail damage("it has no Inputs sheet") }
-
-  sheets = Role.all.filter(sheet => {
-    saved.has(sheet) or saved.has_text_elsewhere(text => text == sheet_title(sheet))
-  })
-
-  var sent = Sent { sheets }
-  for sheet in present {
-    if sheet is :input {
-      sent.read_inputs(saved.inputs())
-    } else {
-      sent.read_formulas(saved, sheet)
-    }
+  var sent = Sent { sheets: sheets_as_built(saved) }
+  if saved.has(:input) { sent.read_inputs(saved.inputs()) }
+  for sheet in [Role.result, Role.step] {
+    if saved.has(sheet) { sent.read_formulas(saved, sheet) }
   }
 
   sent
-}
-
-// A model with no inputs has no Inputs sheet either, so this looks for signs that there was one.
-fn has_lost_its_inputs(saved: Saved) -> Bool {
-  if saved.has(:input) { return false }
-
-  var is_lost = saved.has_text_elsewhere(is_title_on_inputs)
-  for sheet in [Role.result, Role.step] {
-    saved.each_cell(sheet, (_, cell) => {
-      if cell.formula is some(formula) and reads_another_sheet(formula) { is_lost = true }
-    })
-  }
-
-  is_lost
-}
-
-fn is_title_on_inputs(text: Str) -> Bool {
-  text == sheet_title(:input) or (name_in_title(text) is some(name) and spell_name(name) == name)
-}
-
-// A reference to a deleted sheet becomes `#REF!`, which counts too.
-fn reads_another_sheet(formula: Str) -> Bool {
-  formula.count("!") > formula.count("{Role.result.sheet}!") + formula.count("{Role.step.sheet}!")
 }
 
 fn not_as_built(at: Address) -> Damage { damage("{at.full_name()} isn't as `build` writes it") }
@@ -104,13 +72,10 @@ fn Sent.read_inputs(edit self, grid: Grid) {
     next.row = @read_block(grid, name, next.row) + gap_rows
   }
 
-  // A block would be passed over if its title were reworded, or had moved.
-  if names.is_empty()
-      or has_number(grid, next.row + label_rows, label_columns)
-      or grid.cells.count((at, _) => starts_a_block(grid, at)) > names.size {
-    fail not_as_built(next)
-  }
-
+  // Both checks are needed. Only the first sees a missed block that has no plain numbers left, and
+  // it names the cell where a title belongs. Only the second sees numbers that were cut off from a
+  // block that was read, as by a blank row.
+  if has_missed_block(grid, names.size, next.row) { fail not_as_built(next) }
   if @stray_numbers(grid).first() is some(at) {
     fail damage("{at.full_name()} has a number, but isn't labeled as an input")
   }
@@ -127,23 +92,24 @@ pub fn Sent.stray_numbers(self, grid: Grid) -> List<Address> {
   grid.cells.keys().filter(at => not input_cells.has(at) and grid.cell(at).is_typed_number())
 }
 
+// Reading stopped for want of a title in `title_row`, which may have been reworded or moved.
+fn has_missed_block(grid: Grid, blocks_read: Size, title_row: Size) -> Bool {
+  // An Inputs sheet is built with at least one block.
+  if blocks_read == 0 { return true }
+
+  // If only a block's title was reworded, its first number is still in place.
+  if grid.cell(on_inputs(title_row + label_rows, label_columns)).is_typed_number() { return true }
+
+  // If a block has moved, its title is in another row.
+  grid.cells.count((at, _) => starts_a_block(grid, at)) > blocks_read
+}
+
 // A grade or a note could read like a title, but has no headings below it.
 fn starts_a_block(grid: Grid, at: Address) -> Bool {
   at.column == 0
     and grid.label(at) is some(title)
     and name_in_title(title) is not none
     and grid.label(on_inputs(at.row + 1, label_columns)) is not none
-}
-
-// Reads a title such as "hires (line 7)".
-fn name_in_title(title: Str) -> Str? {
-  (name, rest) = title.cut_text(" (line ")
-  _ = try (try (try rest).strip_suffix(")")).to_u64()
-  name
-}
-
-fn has_number(grid: Grid, row: Size, column: Size) -> Bool {
-  grid.cell(on_inputs(row, column)).is_typed_number()
 }
 
 fn Sent.read_label(edit self, grid: Grid, at: Address) -> Text {

@@ -68,27 +68,6 @@ test "a model with no inputs has just formulas" {
   expect sent.fields.is_empty() and sent.formulas.map(at => at.full_name()) == ["Results!C5"]
 }
 
-// The input is read on Results, just on Workings, or nowhere.
-const readers: List<Str> = ["y = x", "y = sum(2 * x, grade)", "y = 1", ""]
-
-test "a workbook that had inputs is never taken for one that had none" {
-  source = "grades G, H\ninput x[grade] = 1\n{each(readers)}"
-  tidying = each("", "Inputs!A1=Mine", "Inputs!A3=Mine", "+row:Inputs!A1", "+column:Inputs!A1")
-  sent = renamed(workbook_of(source, tidying), :input, each("INPUTS", "Inputs ", "Old Results"))
-  expect Sent.read(sent) fails Damage { message: "it has no Inputs sheet" }
-}
-
-test "nor is one whose formulas are all that's left of its inputs" {
-  source = "grades G, H\ninput x[grade] = 1\n{each(readers[..2])}"
-  sent = workbook_of(source, each("-sheet:Inputs!A1", "Inputs!A1=Mine Inputs!A3=Mine"))
-  expect Sent.read(renamed(sent, :input, "Mine")) fails Damage { message: "it has no Inputs sheet" }
-}
-
-test "an added sheet of notes and numbers isn't taken for a lost Inputs sheet" {
-  with_notes = workbook_of("a = 1", "Inputs!A1=Notes Inputs!A3=a_=_1_(line_1) Inputs!C5=7")
-  expect Sent.read(renamed(with_notes, :input, "Notes")) == Sent.read(workbook_of("a = 1"))
-}
-
 test "every input cell that was built has to hold a plain number" {
   source = ending_with(each(every_shape.lines()))
   compiled = compile(source)
