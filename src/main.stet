@@ -92,23 +92,33 @@ fn read_source(model: cli.File) -> Text {
   io.read_text(model.path()) catch e { fail failure(:bad_request, e.unquoted()) }
 }
 
-fn load(model: cli.File) -> Compiled { compile_source(model, read_source(model)) }
+fn read_bytes(file: cli.File) -> List<u8> {
+  io.read(file.path()) catch e { fail failure(:bad_request, e.unquoted()) }
+}
 
-fn compile_source(model: cli.File, source: Str) -> Compiled {
-  compile(source) catch e {
+fn load(model: cli.File) -> Compiled {
+  source = read_source(model)
+  compiling(model, source, () => compile(source))
+}
+
+// Runs a step that compiles the model or a revision of it, and turns what goes wrong into a
+// Failure.
+fn compiling<T>(
+  model: cli.File,
+  source: Str,
+  step: fn() -> T fails Problem | Mismatch | Miswritten,
+) -> T {
+  step() catch e {
     fail match e {
-      Problem(problem) => mistake(model, source, problem)
-      Mismatch(mismatch) => failed_audit(mismatch)
+      Problem(problem) => Failure {
+        exit: :bad_model,
+        lines: ["{model.text()}:{problem.located(source)}"],
+      }
+      Mismatch(mismatch) =>
+        failure(:bug, "internal error: {mismatch.at.full_name()} {mismatch.flaw.message}")
+      Miswritten(_) => failure(:bug, "internal error: the new model doesn't have just the edits")
     }
   }
-}
-
-fn mistake(model: cli.File, source: Str, problem: Problem) -> Failure {
-  Failure { exit: :bad_model, lines: ["{model.text()}:{problem.located(source)}"] }
-}
-
-fn failed_audit(mismatch: Mismatch) -> Failure {
-  failure(:bug, "internal error: {mismatch.at.full_name()} {mismatch.flaw.message}")
 }
 
 fn warn_of_drift(compiled: Compiled) {
@@ -123,8 +133,20 @@ fn print(text: Str) {
   }
 }
 
-fn would_overwrite(file: cli.File, out: cli.File) -> Bool {
-  io.is_same_file(file.path(), out.path()) catch e { fail failure(:not_written, e.unquoted()) }
+type Output = workbook | new_model
+
+// Refuses an `out` that is this file, under any name.
+fn refuse_to_overwrite(file: cli.File, out: cli.File?, output: Output) {
+  target = out else return
+  is_same = io.is_same_file(file.path(), target.path()) catch e {
+    fail failure(:not_written, e.unquoted())
+  }
+
+  if not is_same { return }
+  fail match output {
+    :workbook => failure(:bad_request, "the workbook would overwrite the model")
+    :new_model => failure(:bad_request, "the new model would overwrite {file.text()}")
+  }
 }
 
 fn save(out: cli.File, bytes: [u8]) {
@@ -133,10 +155,7 @@ fn save(out: cli.File, bytes: [u8]) {
 
 fn build(model: cli.File, out: cli.File) {
   compiled = load(model)
-  if would_overwrite(model, out) {
-    fail failure(:bad_request, "the workbook would overwrite the model")
-  }
-
+  refuse_to_overwrite(model, out, :workbook)
   bytes = excel.encode(compiled.workbook) catch _ {
     fail failure(:not_written, "the workbook is over 4 GiB, which is too large for its format")
   }
@@ -161,24 +180,19 @@ fn show(compiled: Compiled, names: [Text], options: Show) {
   print(variables.map(variable => report.grid(compiled, variable, options.formulas)).join("\n"))
 }
 
-fn refuse_to_overwrite(file: cli.File, out: cli.File?) {
-  if out is some(target) and would_overwrite(file, target) {
-    fail failure(:bad_request, "the new model would overwrite {file.text()}")
-  }
-}
-
-fn read_workbook(file: cli.File, out: cli.File?) -> List<u8> {
-  bytes = io.read(file.path()) catch e { fail failure(:bad_request, e.unquoted()) }
-  refuse_to_overwrite(file, out)
-  bytes
-}
-
 fn unusable(file: cli.File, damage: Damage) -> Failure {
   failure(:bad_request, "{file.text()}: can't be read as a model's workbook: {damage.message}")
 }
 
+fn read_sent(file: cli.File, out: cli.File?) -> Sent {
+  bytes = read_bytes(file)
+  refuse_to_overwrite(file, out, :new_model)
+  Sent.read(bytes) catch damage { fail unusable(file, damage) }
+}
+
 fn read_returned(sent: Sent, file: cli.File, out: cli.File?) -> Reply {
-  bytes = read_workbook(file, out)
+  bytes = read_bytes(file)
+  refuse_to_overwrite(file, out, :new_model)
   reply = read_reply(sent, file.text(), bytes) catch damage { fail unusable(file, damage) }
   for warning in reply.warnings {
     io.print_error("headcount: warning: {wording.warning(warning, reply.name)}")
@@ -192,28 +206,18 @@ fn collect(model: cli.File, returned: [cli.File], options: Collect) {
   claim before merge(_, _, merging) { merging.size == returned.size }
 
   source = read_source(model)
-  refuse_to_overwrite(model, options.out)
-  sent = Sent.read(read_workbook(options.sent, options.out)) catch Damage(damage) {
-    fail unusable(options.sent, damage)
-  }
-
+  refuse_to_overwrite(model, options.out, :new_model)
+  sent = read_sent(options.sent, options.out)
   var replies = List<Reply>()
   for file in returned { replies.push(read_returned(sent, file, options.out)) }
 
-  compiled = compile_source(model, source)
+  compiled = compiling(model, source, () => compile(source))
   merged = merge(compiled, sent, replies) catch refused {
     lines = refused.reasons.map(reason => "headcount: {wording.refusal(compiled, sent, reason)}")
     fail Failure { exit: :refused, lines }
   }
 
-  text = revise(source, compiled, merged) catch e {
-    fail match e {
-      Problem(problem) => mistake(model, source, problem)
-      Mismatch(mismatch) => failed_audit(mismatch)
-      Miswritten(_) => failure(:bug, "internal error: the new model doesn't have just the edits")
-    }
-  }
-
+  text = compiling(model, source, () => revise(source, compiled, merged))
   if options.out is some(out) { save(out, text) }
   print(wording.summary(compiled, merged))
 }
