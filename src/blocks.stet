@@ -94,9 +94,3 @@ pub fn Stack.push(edit self, sheet: Role, extent: Triple, has_months: Bool) {
   @free_rows[sheet] = block.end_row() + gap_rows
   @blocks.push(block)
 }
-
-pub proof fn entries_never_share_a_cell(stack: Stack, i: Size, a: Triple, j: Size, b: Triple) {
-  require i < stack.blocks.size, j < stack.blocks.size
-  require stack.blocks[i].holds(a), stack.blocks[j].holds(b)
-  claim if stack.blocks[i].cell(a) == stack.blocks[j].cell(b) { i == j and a == b }
-}

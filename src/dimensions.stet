@@ -36,7 +36,7 @@ pub fn Dimensions.count(self, axis: Axis) -> Size {
   }
 }
 
-pub fn Dimensions.demand_axis(self, axis: Axis, offset: Size) {
+pub fn Dimensions.demand_declared(self, axis: Axis, offset: Size) {
   if @count(axis) == 0 { fail problem(offset, "the model declares no {axis.name}s") }
 }
 

@@ -97,7 +97,7 @@ fn check_total(source: Variable, spans: [Span], offset: Size) {
   // A total over all departments only ever adds up teams.
   claim if succeeds and spans.has(:all(:department)) { source.shape.level is :teams }
 
-  for span in spans { demand_axis(source, span.axis(), offset) }
+  for span in spans { demand_varies_by(source, span.axis(), offset) }
   if spans.has(:all(:department)) and source.shape.level is not :teams {
     fail problem(
       offset,
@@ -114,7 +114,7 @@ fn check_expression(model: Model, expression: Expression) {
 fn check_pins(model: Model, reference: Reference) {
   source = model.variables[reference.variable]
   for pin in reference.pins {
-    demand_axis(source, pin.axis, reference.offset)
+    demand_varies_by(source, pin.axis, reference.offset)
     if model.dimensions.is_group(pin) and source.shape.level is :teams {
       name = model.dimensions.name(:department, pin.position)
       fail problem(
@@ -125,7 +125,7 @@ fn check_pins(model: Model, reference: Reference) {
   }
 }
 
-fn demand_axis(source: Variable, axis: Axis, offset: Size) {
+fn demand_varies_by(source: Variable, axis: Axis, offset: Size) {
   if not source.shape.has(axis) {
     fail problem(offset, "`{source.name}` doesn't vary by {axis.name}")
   }

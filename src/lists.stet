@@ -18,7 +18,7 @@ fn read_axis(edit input: Reader, dimensions: Dimensions, edit axes: List<Axis>) 
   axis = Axis.from_name(input.peek().spelling())
     else fail input.expected("`department`, `grade` or `month`")
   offset = input.next().offset
-  dimensions.demand_axis(axis, offset)
+  dimensions.demand_declared(axis, offset)
   if axes.has(axis) { fail problem(offset, "`{axis.name}` is listed twice") }
   axes.push(axis)
 }

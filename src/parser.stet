@@ -182,7 +182,7 @@ fn Parser.read_arguments(edit self, edit input: Reader, function: Token) -> Expr
 
   if function.text == "if" { return @read_choice(edit input) }
   if function.text == "promote" {
-    @dimensions.demand_axis(:grade, function.offset)
+    @dimensions.demand_declared(:grade, function.offset)
     return promotion(whole(@read_source(edit input), function.offset))
   }
 
@@ -198,7 +198,7 @@ fn Parser.read_arguments(edit self, edit input: Reader, function: Token) -> Expr
   }
 
   if Shift.from_name(function.text) is some(shift) {
-    @dimensions.demand_axis(shift.axis, function.offset)
+    @dimensions.demand_declared(shift.axis, function.offset)
     operand = @read_expression(edit input)
     if not input.eat(",") {
       fail input.expected("`,` and the value to use where there's no such {shift.axis.name}")

@@ -23,7 +23,7 @@ examples=$(dirname "$0")/../examples
 expect_exit 0 "$PROGRAM" check "$examples/plan.hc"
 expect_text out 'match the model exactly'
 
-# The example gives the same workbook as it did before a sum could list departments.
+# This catches any change to the bytes that `build` writes. Update it only if the change is meant.
 expect_exit 0 "$PROGRAM" build "$examples/plan.hc" -o plan.xlsx
 expect_exit 0 cksum plan.xlsx
 expect_text out '3173875820 121429'
