@@ -1,3 +1,4 @@
+import ./refusals { refusal }
 import ./tokens
 
 const sample = """
@@ -10,11 +11,6 @@ fn declared(source: Str) -> Dimensions {
   var dimensions = Dimensions.new()
   for statement in tokens.statements(source) { _ = dimensions.declare(statement) }
   dimensions
-}
-
-fn refusal(source: Str) -> Text {
-  _ = declared(source) catch e { return e.located(source) }
-  "accepted"
 }
 
 fn names(dimensions: Dimensions, shape: Shape) -> Text {
@@ -43,15 +39,16 @@ test "every entry has an index of its own" (shape: Shape) {
 }
 
 test "mistakes in declarations" {
-  expect refusal("grades A\ngrades B") == "2:1: the grades are declared twice"
-  expect refusal("departments A(B, A)") == "1:18: `A` is already a department"
-  expect refusal("grades A\ndepartments A") == "2:13: `A` is already a grade"
-  expect refusal("departments A(B") == "1:16: expected `)`, but found the end of the statement"
-  expect refusal("grades 1, 2") == "1:8: expected the name of a grade, but found `1`"
-  expect refusal("grades A B") == "1:10: expected the end of the statement, but found `B`"
-  expect refusal("months 2027-02 .. 2027-01") == "1:8: the last month is before the first"
-  expect refusal("months 2027-01 .. 2027-13")
+  expect refusal(declared, "grades A\ngrades B") == "2:1: the grades are declared twice"
+  expect refusal(declared, "departments A(B, A)") == "1:18: `A` is already a department"
+  expect refusal(declared, "grades A\ndepartments A") == "2:13: `A` is already a grade"
+  expect refusal(declared, "departments A(B")
+    == "1:16: expected `)`, but found the end of the statement"
+  expect refusal(declared, "grades 1, 2") == "1:8: expected the name of a grade, but found `1`"
+  expect refusal(declared, "grades A B") == "1:10: expected the end of the statement, but found `B`"
+  expect refusal(declared, "months 2027-02 .. 2027-01") == "1:8: the last month is before the first"
+  expect refusal(declared, "months 2027-01 .. 2027-13")
     == "1:19: expected a month such as 2027-01, but found `2027-13`"
-  expect refusal("departments " + List.filled_by(300, i => "d{i}(").join(""))
+  expect refusal(declared, "departments " + List.filled_by(300, i => "d{i}(").join(""))
     .ends_with("the departments are nested too deeply")
 }

@@ -1,4 +1,5 @@
 import ./inference { read_model }
+import ./refusals { refusal }
 import ./samples { small_with }
 import ./shapes { Point }
 
@@ -11,14 +12,11 @@ test "each role has its sheet, and months or else grades run across" {
     == ["Inputs!D6", "Inputs!D11", "Inputs!E15", "Results!E9", "Results!C17", "Workings!C5"]
 }
 
-fn refusal(source: Str) -> Text {
-  _ = Layout.new(read_model(source)) catch e { return e.located(source) }
-  "accepted"
-}
+fn laid_out(source: Str) -> Layout { Layout.new(read_model(source)) }
 
 test "a block has to fit on its sheet" {
-  expect refusal("months 2000-01 .. 3365-02\nx = previous(x, 0)") == "accepted"
-  expect refusal("months 2000-01 .. 3365-03\nx = previous(x, 0)")
+  expect refusal(laid_out, "months 2000-01 .. 3365-02\nx = previous(x, 0)") == "accepted"
+  expect refusal(laid_out, "months 2000-01 .. 3365-03\nx = previous(x, 0)")
     == "2:1: `x` goes past a sheet's last column"
 
   (teams, grades) = (List.filled_by(1024, i => "d{i}"), List.filled_by(1024, i => "g{i}"))
@@ -29,7 +27,7 @@ test "a block has to fit on its sheet" {
     input a[department] = 1
     x = previous(below(a, 0), 0)
     """
-  expect refusal(source) == "5:1: `x` goes past a sheet's last row"
+  expect refusal(laid_out, source) == "5:1: `x` goes past a sheet's last row"
 }
 
 fn one_input(teams: Size, grades: Size, last_month: Str) -> Text {
@@ -42,12 +40,12 @@ fn one_input(teams: Size, grades: Size, last_month: Str) -> Text {
 }
 
 test "a block may end on a sheet's last row" {
-  expect refusal(one_input(1022, 1026, "2000-01")) == "accepted"
+  expect refusal(laid_out, one_input(1022, 1026, "2000-01")) == "accepted"
 }
 
 test "all the blocks together have to fit in a file" {
   too_large = "takes the workbook over 4 GiB, which is too large for its format"
-  expect refusal(one_input(1000, 1000, "2012-09")) == "accepted"
-  expect refusal(one_input(1000, 1000, "2012-10")) == "4:7: `x` {too_large}"
-  expect refusal(one_input(1000, 1000, "2006-05") + "\ny = x") == "5:1: `y` {too_large}"
+  expect refusal(laid_out, one_input(1000, 1000, "2012-09")) == "accepted"
+  expect refusal(laid_out, one_input(1000, 1000, "2012-10")) == "4:7: `x` {too_large}"
+  expect refusal(laid_out, one_input(1000, 1000, "2006-05") + "\ny = x") == "5:1: `y` {too_large}"
 }

@@ -1,12 +1,24 @@
-test "a subtotal covers the teams below a department, at any depth" {
-  var org = Org.new()
-  company = org.add("Company", none)
-  engineering = org.add("Engineering", company)
-  platform = org.add("Platform", engineering)
-  apps = org.add("Apps", engineering)
-  finance = org.add("Finance", company)
-  foundation = org.add("Foundation", none)
+// The positions of the departments in `sample_org`.
+const company = 0
+const engineering = 1
+const platform = 2
+const apps = 3
+const finance = 4
+const foundation = 5
 
+fn sample_org() -> Org {
+  var org = Org.new()
+  expect org.add("Company", none) == company
+  expect org.add("Engineering", company) == engineering
+  expect org.add("Platform", engineering) == platform
+  expect org.add("Apps", engineering) == apps
+  expect org.add("Finance", company) == finance
+  expect org.add("Foundation", none) == foundation
+  org
+}
+
+test "a subtotal covers the teams below a department, at any depth" {
+  org = sample_org()
   expect org.teams_within(company) == [platform, apps, finance]
   expect org.teams_within(engineering) == [platform, apps]
   expect org.teams_within(apps) == [apps]
@@ -15,14 +27,7 @@ test "a subtotal covers the teams below a department, at any depth" {
 }
 
 test "listed departments count once, however they overlap and in any order" {
-  var org = Org.new()
-  company = org.add("Company", none)
-  engineering = org.add("Engineering", company)
-  platform = org.add("Platform", engineering)
-  apps = org.add("Apps", engineering)
-  finance = org.add("Finance", company)
-  foundation = org.add("Foundation", none)
-
+  org = sample_org()
   expect org.outermost([finance, apps, platform, apps]) == [platform, apps, finance]
   expect org.outermost([apps, foundation, engineering]) == [engineering, foundation]
   expect org.outermost([apps, company]) == [company]

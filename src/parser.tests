@@ -1,7 +1,4 @@
-fn refusal(source: Str) -> Text {
-  _ = parse(source) catch e { return e.located(source) }
-  "accepted"
-}
+import ./refusals { refusal }
 
 fn formula(text: Str) -> Definition { parse("x = {text}").variables[0].definition }
 
@@ -21,23 +18,26 @@ test "statements come in any order, and a formula keeps its text" {
 }
 
 test "mistakes in formulas" {
-  expect refusal("# empty") == "1:1: the model has no inputs or formulas"
-  expect refusal("a = 1\ninput a = 2") == "2:7: `a` is defined twice"
-  expect refusal("a = b") == "1:5: `b` isn't defined"
-  expect refusal("a = mean(1)") == "1:5: there's no function `mean`"
-  expect refusal("a = 1 2") == "1:7: expected the end of the statement, but found `2`"
-  expect refusal("a = 2027-01") == "1:5: expected a number, a name or `(`, but found `2027-01`"
-  expect refusal("a = min(1)") == "1:10: expected `,`, but found `)`"
-  expect refusal("a = if(1, 2, 3)")
+  expect refusal(parse, "# empty") == "1:1: the model has no inputs or formulas"
+  expect refusal(parse, "a = 1\ninput a = 2") == "2:7: `a` is defined twice"
+  expect refusal(parse, "a = b") == "1:5: `b` isn't defined"
+  expect refusal(parse, "a = mean(1)") == "1:5: there's no function `mean`"
+  expect refusal(parse, "a = 1 2") == "1:7: expected the end of the statement, but found `2`"
+  expect refusal(parse, "a = 2027-01")
+    == "1:5: expected a number, a name or `(`, but found `2027-01`"
+  expect refusal(parse, "a = min(1)") == "1:10: expected `,`, but found `)`"
+  expect refusal(parse, "a = if(1, 2, 3)")
     == "1:9: expected a comparison such as `>` or `=`, but found `,`"
-  expect refusal("a = round(1, 16)").starts_with("1:14: expected a number of decimal places")
-  expect refusal("a = previous(a, 0)") == "1:5: the model declares no months"
-  expect refusal("grades A\na = below(a)").starts_with("2:12: expected `,` and the value to use")
+  expect refusal(parse, "a = round(1, 16)").starts_with("1:14: expected a number of decimal places")
+  expect refusal(parse, "a = previous(a, 0)") == "1:5: the model declares no months"
+  expect refusal(parse, "grades A\na = below(a)")
+    .starts_with("2:12: expected `,` and the value to use")
 }
 
 test "a formula that no cell could hold is refused before it fills the stack" {
-  expect refusal("a = " + each("(", "-", "round(").repeat(1000)).ends_with("nested too deeply")
-  expect refusal("a = 1" + "+1".repeat(5000)) == "1:1: this formula is too long for a cell"
+  expect refusal(parse, "a = " + each("(", "-", "round(").repeat(1000))
+    .ends_with("nested too deeply")
+  expect refusal(parse, "a = 1" + "+1".repeat(5000)) == "1:1: this formula is too long for a cell"
 }
 
 fn variable_names(formulas: Str) -> List<Text> {
@@ -55,7 +55,8 @@ test "a total inside a formula becomes a step, and so does a formula inside a to
 test "formulas share a step that's spelled the same" {
   expect variable_names("a = 1 / rollup(x)\nb = rollup(x)\nc = 2 / rollup(x)")
     == ["x", "a", "b", "c", "rollup(x)"]
-  expect refusal("a = sum(a)") == "1:10: expected `,` and the dimensions to add up, but found `)`"
+  expect refusal(parse, "a = sum(a)")
+    == "1:10: expected `,` and the dimensions to add up, but found `)`"
 }
 
 // The model is already wrong if a step is mixed up or dropped, so the audit would pass.
@@ -85,11 +86,11 @@ test "mistakes in a sum's list" {
     ("A, month", "3:15: the model declares no months"),
     ("A,", "3:14: expected a department or a dimension, but found `)`"),
   )
-  expect refusal("departments All(A, B)\ngrades G\na = sum(1, {list})") == expected
+  expect refusal(parse, "departments All(A, B)\ngrades G\na = sum(1, {list})") == expected
 }
 
 test "only a sum lists departments" {
-  expect refusal("departments A\ninput x[A] = 1")
+  expect refusal(parse, "departments A\ninput x[A] = 1")
     == "2:9: expected `department`, `grade` or `month`, but found `A`"
-  expect refusal("departments A\nx = rollup(1, A)") == "2:13: expected `)`, but found `,`"
+  expect refusal(parse, "departments A\nx = rollup(1, A)") == "2:13: expected `)`, but found `,`"
 }

@@ -1,10 +1,7 @@
+import ./refusals { refusal }
+
 fn spelled(source: Str) -> List<Text> {
   statements(source).map(tokens => tokens.map(token => token.spelling()).join(" ").trim())
-}
-
-fn refusal(source: Str) -> Text {
-  _ = statements(source) catch e { return e.located(source) }
-  "accepted"
 }
 
 test "a statement goes on over indented lines, past comments and blank lines" {
@@ -14,7 +11,8 @@ test "a statement goes on over indented lines, past comments and blank lines" {
 }
 
 test "a comment doesn't hide the line after a lone carriage return" {
-  expect refusal("cost = pay # monthly\r  + bonus\n") == "1:21: a line has to end with LF or CR LF"
+  expect refusal(statements, "cost = pay # monthly\r  + bonus\n")
+    == "1:21: a line has to end with LF or CR LF"
 }
 
 // These are all the places where Unicode says that a line must be broken.
@@ -60,19 +58,19 @@ test "numbers may have underscores and a percent sign" {
 }
 
 test "what a cell would misread is refused" {
-  expect refusal("a = 90,000").starts_with("1:5: write thousands as in 90_000")
-  expect refusal("a = 1,2,3") == "accepted"
-  expect refusal("a = 1.000000000000001")
+  expect refusal(statements, "a = 90,000").starts_with("1:5: write thousands as in 90_000")
+  expect refusal(statements, "a = 1,2,3") == "accepted"
+  expect refusal(statements, "a = 1.000000000000001")
     == "1:5: a cell can't hold more than 15 significant digits"
-  expect refusal("a = 0.000123456789012345000") == "accepted"
-  expect refusal("a = 1.2.3") == "1:5: this isn't a number"
+  expect refusal(statements, "a = 0.000123456789012345000") == "accepted"
+  expect refusal(statements, "a = 1.2.3") == "1:5: this isn't a number"
 }
 
 test "names in quotes are closed, printable and not blank" {
-  expect refusal("a\n\"b\nc\"") == "2:3: expected a closing quote"
-  expect refusal("\"b\u{1b}\"") == "1:3: expected a closing quote"
-  expect refusal("\" \"") == "1:2: a name can't be blank"
-  expect refusal("é").starts_with("1:1: unexpected character")
+  expect refusal(statements, "a\n\"b\nc\"") == "2:3: expected a closing quote"
+  expect refusal(statements, "\"b\u{1b}\"") == "1:3: expected a closing quote"
+  expect refusal(statements, "\" \"") == "1:2: a name can't be blank"
+  expect refusal(statements, "é").starts_with("1:1: unexpected character")
 }
 
 test "any text is split or refused" (source: Text) {
