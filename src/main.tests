@@ -5,19 +5,14 @@ import server/scenarios {
 }
 import ./address { Address }
 import ./copies { renamed, workbook_of }
-import ./model as models { Role }
-
-const model = """
-  departments All(Web, Sales)
-  months 2027-01 .. 2027-02
-  input opening[department] = 1000, 20
-  input growth = 2.5%
-  people = previous(people, opening) * (1 + growth)
-  total = rollup(people) * 2
-  """
+import ./model { Role }
+import ./plans {
+  bonus_plan, divisions_plan, growth_plan, later_bonus_plan, promotion_plan, shipped_plan,
+  three_teams, two_teams,
+}
 
 fn with_tool(scene: fn()) {
-  scenarios.run(main, autostart: false, files: [("m.hc", model)], scene)
+  scenarios.run(main, autostart: false, files: [("m.hc", growth_plan)], scene)
 }
 
 fn printed(text: Str) -> CommandResult { CommandResult { stdout: "{text}\n" } }
@@ -118,7 +113,7 @@ test "a refused build leaves the files as they were" with scenarios {
     expect run_command("build m.hc -o ./m.hc")
       == refused(2, "headcount: the workbook would overwrite the model")
     expect run_command("build m.hc -o missing/a.xlsx").exit_code == 3
-    expect read_file("a.xlsx") == "old" and read_file("m.hc") == model
+    expect read_file("a.xlsx") == "old" and read_file("m.hc") == growth_plan
   })
 }
 
@@ -169,20 +164,9 @@ test "a reader that goes away ends the tool with 141" with scenarios {
   })
 }
 
-const company = """
-  departments Co(Eng(Platform, Apps), Sales(East, West), "People & Finance")
-  grades Junior, Senior
-  months 2027-01 .. 2027-03
-  input opening[department, grade] = Platform: 4, 2; Apps: 6, 3; East: 5, 1; West: 2, 2; "People & Finance": 1, 1
-  input hires[department, grade, month] = 0; Apps, Junior: 1; West, Senior, 2027-03: 2
-  input salary[grade] = 60_000, 96_000
-  headcount = previous(headcount, opening) + hires
-  budget = rollup(sum(headcount * salary / 12, grade, month))
-  """
-
 // Runs the command with this formula on line 9 of plan.hc.
 fn run_with(formula: Str, command: Str) -> CommandResult {
-  write_file("plan.hc", "{company}\n{formula}\n")
+  write_file("plan.hc", "{divisions_plan}\n{formula}\n")
   run_command(command)
 }
 
@@ -255,22 +239,10 @@ test "a mistake in a total of listed departments has its place and its name" wit
   })
 }
 
-const with_promotions = """
-  departments Co(Eng(Platform, Apps), Sales)
-  grades Junior, Senior
-  months 2027-01 .. 2027-02
-  input opening[department, grade] = Platform: 10, 2; Apps: 20, 4; Sales: 5, 1
-  input promotion_rate = 10%
-  start = previous(headcount, opening)
-  headcount = start + promote(round(start * promotion_rate))
-  seniors = rollup(headcount[Senior])
-  office = sum(seniors, Apps, Eng, Sales)
-  """
-
 test "check, show and trace follow promotions into a total of overlapping departments"
     with scenarios {
   with_tool(() => {
-    write_file("plan.hc", with_promotions)
+    write_file("plan.hc", promotion_plan)
     expect run_command("check plan.hc") == printed("""
       Inputs!C5:D7      opening[department, grade]
       Inputs!C11        promotion_rate
@@ -319,7 +291,7 @@ test "check, show and trace follow promotions into a total of overlapping depart
 
 test "adding up subtotals is a mistake, and so is a circular definition" with scenarios {
   with_tool(() => {
-    write_file("plan.hc", "{with_promotions}\ntwice = sum(seniors, department)")
+    write_file("plan.hc", "{promotion_plan}\ntwice = sum(seniors, department)")
     expect run_command("build plan.hc -o plan.xlsx") == refused(
       1,
       "plan.hc:10:1: `seniors` has subtotals already, so this would count departments along with "
@@ -329,7 +301,7 @@ test "adding up subtotals is a mistake, and so is a circular definition" with sc
 
     write_file(
       "plan.hc",
-      with_promotions.replace("previous(headcount, opening)", "headcount + opening"),
+      promotion_plan.replace("previous(headcount, opening)", "headcount + opening"),
     )
     at = "[Platform, Junior]"
     expect run_command("check plan.hc") == refused(
@@ -340,36 +312,17 @@ test "adding up subtotals is a mistake, and so is a circular definition" with sc
   })
 }
 
-// `bonus` is in Inputs!C20.
-const plan = """
-  departments Co(Eng(Platform, Apps), Sales)
-  grades Junior, Senior
-  months 2027-01 .. 2027-03
-  headcount = previous(headcount, opening) + hires
-  budget = rollup(sum(headcount * salary * (1 + bonus) / 12, grade, month))
-  input opening[department, grade] = Platform: 4, 2; Apps: 6, 3; Sales: 5, 1
-  input hires[department, grade, month] = 0; Apps, Junior: 1  # one a month
-  input bonus = 10%
-  input salary[grade] = 60_000, 96_000
-
-  """
-
-const later_plan = plan
-  .replace("Eng(", "Eng(Data, ")
-  .replace("= Platform", "= Data: 1, 1; Platform")
-  .replace("96_000", "108_000")
-
 // The plan has been sent, two copies have come back, and the planner has moved on to later.hc.
 fn with_copies(scene: fn()) {
-  raised = plan.replace("10%", "12.5%")
+  raised = bonus_plan.replace("10%", "12.5%")
   sources: List<(Text, Text)> = [
-    ("sent", plan),
+    ("sent", bonus_plan),
     ("apps", raised.replace("Junior: 1", "Junior: 1, 3, 1")),
     ("sales", raised.replace("5, 1", "5, 2").replace("  #", "; Sales, Senior, 2027-03: 1  #")),
   ]
 
   with_tool(() => {
-    write_file("later.hc", later_plan)
+    write_file("later.hc", later_bonus_plan)
     for (name, source) in sources {
       write_file("{name}.hc", source)
       expect run_command("build {name}.hc -o {name}.xlsx")
@@ -397,15 +350,16 @@ test "collect lists the edits to a model that has changed since" with scenarios 
 
 test "collect refuses an edit that the model has changed, or no longer has" with scenarios {
   with_copies(() => {
-    write_file("clash.hc", plan.replace("10%", "11%"))
+    write_file("clash.hc", bonus_plan.replace("10%", "11%"))
     expect run_command("collect clash.hc apps.xlsx --sent sent.xlsx -o refused.hc") == refused(
       1,
       "headcount: bonus at Inputs!C20 has different new numbers: 12.5% in apps.xlsx, 11% in the model",
     )
     expect read_file("refused.hc") is none
 
-    split =
-      plan.replace("Sales)", "Sales(East, West))").replace("Sales: 5, 1", "East: 3, 1; West: 2, 0")
+    split = bonus_plan
+      .replace("Sales)", "Sales(East, West))")
+      .replace("Sales: 5, 1", "East: 3, 1; West: 2, 0")
     write_file("split.hc", split)
     gone = "is no longer an input's entry in the model, but has a new number"
     expect run_command("collect split.hc sales.xlsx --sent sent.xlsx") == refused(1, """
@@ -417,7 +371,7 @@ test "collect refuses an edit that the model has changed, or no longer has" with
 
 test "collect warns of a number that's typed over a formula, and goes on" with scenarios {
   with_copies(() => {
-    write_file("a.xlsx", workbook_of(plan, "Results!C5=9 Inputs!C20=0"))
+    write_file("a.xlsx", workbook_of(bonus_plan, "Results!C5=9 Inputs!C20=0"))
     expect run_command("collect sent.hc a.xlsx --sent sent.xlsx") == CommandResult {
       stdout: "bonus: 10% -> 0% (a.xlsx)\n1 edit\n",
       stderr: "headcount: warning: the number at Results!C5 in a.xlsx was typed over a formula, "
@@ -448,7 +402,7 @@ test "collect needs a model without mistakes, and workbooks that it can read" wi
 
 test "a refusal names every workbook, however many there are" with scenarios {
   with_copies(() => {
-    write_file("a.xlsx", workbook_of(plan, "Inputs!C20=0"))
+    write_file("a.xlsx", workbook_of(bonus_plan, "Inputs!C20=0"))
     outcome = run_command("collect sent.hc {"apps.xlsx ".repeat(60)}a.xlsx --sent sent.xlsx")
     expect outcome.stderr.ends_with("{"12.5% in apps.xlsx, ".repeat(60)}0% in a.xlsx\n")
   })
@@ -459,7 +413,7 @@ test "collect writes a model with the edits, whatever the workbooks' order" with
     expect run_command("collect later.hc apps.xlsx sales.xlsx --sent sent.xlsx -o new.hc")
       == printed(four_edits)
     rows = "  Apps, Junior, 2027-02: 3\n  Sales, Senior, 2027-03: 1\n"
-    expect read_file("new.hc") == later_plan
+    expect read_file("new.hc") == later_bonus_plan
       .replace("5, 1", "5, 2")
       .replace("input bonus = 10%", "{rows}input bonus = 12.5%")
     expect run_command("show new.hc budget") == printed("""
@@ -485,14 +439,14 @@ test "collect writes a model with the edits, whatever the workbooks' order" with
 
 test "collect refuses edits that would cause a mistake, with or without -o" with scenarios {
   with_copies(() => {
-    write_file("share.hc", plan + "share = 1 / (hires - 3)")
+    write_file("share.hc", bonus_plan + "share = 1 / (hires - 3)")
     expect run_command("collect share.hc apps.xlsx --sent sent.xlsx{each("", " -o m.hc")}")
       == refused(
         1,
         "share.hc:10:1: with the edits, share[Apps, Junior, 2027-02] divides by zero; "
           + "test for that with `if`",
       )
-    expect read_file("m.hc") == model
+    expect read_file("m.hc") == growth_plan
   })
 }
 
@@ -522,19 +476,6 @@ test "two collects into one file act as if one ran after the other" with scenari
   })
 }
 
-const example: Str = embed "../examples/plan.hc"
-
-// `hires` is in Inputs!C5:E6, and `salary` in C10:D10.
-const two_teams = """
-  departments Apps, Sales
-  grades Junior, Senior
-  months 2027-01 .. 2027-03
-  input hires[department, month] = 1
-  input salary[grade] = 60_000, 96_000
-  joiners = sum(hires, department)
-  monthly = salary / 12
-  """
-
 fn collect_files(source: Str, sent: [u8], returned: [u8]) -> CommandResult {
   write_file("plan.hc", source)
   write_file("sent.xlsx", sent)
@@ -558,8 +499,13 @@ fn stray_warnings(cells: Str) -> Text {
 test "collect refuses a copy in which an input with no row labels is empty" with scenarios {
   with_tool(() => {
     (source, editing, cell, moved) = each(
-      (example, "+row:Inputs!A41 Inputs!D42=115000", "C41", "Inputs!C42 Inputs!D42 Inputs!E42"),
-      (example, "-row:Inputs!A41", "C41", ""),
+      (
+        shipped_plan,
+        "+row:Inputs!A41 Inputs!D42=115000",
+        "C41",
+        "Inputs!C42 Inputs!D42 Inputs!E42",
+      ),
+      (shipped_plan, "-row:Inputs!A41", "C41", ""),
       (two_teams, "+row:Inputs!A10 Inputs!D11=108000", "C10", "Inputs!C11 Inputs!D11"),
     )
     expect collect_after(source, "", editing) == refused(
@@ -587,7 +533,7 @@ fn bad_sent(why: Str) -> CommandResult {
 
 test "collect refuses a SENT whose Inputs sheet has been renamed" with scenarios {
   with_tool(() => {
-    (source, editing) = each((example, "Inputs!N14=5"), (two_teams, "Inputs!E6=5"))
+    (source, editing) = each((shipped_plan, "Inputs!N14=5"), (two_teams, "Inputs!E6=5"))
     name = each("Inputs 2027", "inputs")
     sent = renamed(workbook_of(source), :input, name)
     returned = renamed(workbook_of(source, editing), :input, each(name, "Inputs"))
@@ -603,15 +549,13 @@ test "a model that was sent with no inputs has no edits" with scenarios {
   })
 }
 
-const three_teams = "departments A, B, C\ninput x[department] = 1, 2, 3"
-
 test "collect refuses a SENT with anything but a plain number in an input cell" with scenarios {
   with_tool(() => {
     (source, cell, typed, editing) = each(
-      (example, "Inputs!N13", "tbd", "Inputs!N14=5"),
-      (example, "Inputs!N13", "=0", "Inputs!N14=5"),
-      (example, "Inputs!N13", "", "Inputs!N14=5"),
-      (example, "Inputs!E41", "tbd", "Inputs!E41=160000"),
+      (shipped_plan, "Inputs!N13", "tbd", "Inputs!N14=5"),
+      (shipped_plan, "Inputs!N13", "=0", "Inputs!N14=5"),
+      (shipped_plan, "Inputs!N13", "", "Inputs!N14=5"),
+      (shipped_plan, "Inputs!E41", "tbd", "Inputs!E41=160000"),
       (three_teams, "Inputs!C7", "tbd", "Inputs!C7=9"),
       (two_teams, "Inputs!E5", "tbd", "Inputs!E5=1 Inputs!E6=5"),
     )
@@ -624,9 +568,10 @@ test "collect refuses a SENT whose blocks have been tidied" with scenarios {
   with_tool(() => {
     (stray, changed) = ("has a number, but isn't labeled as an input", "isn't as `build` writes it")
     (source, tidying, editing, cell, why) = each(
-      (example, "+column:Inputs!I1", "Inputs!D14=3 Inputs!O14=5 Inputs!J35=0.1", "J13", stray),
-      (example, "Inputs!I12=46569", "Inputs!N14=5", "I12", stray),  // A date is saved as a number.
-      (example, "Inputs!A39=Annual_salary", "Inputs!D41=115000", "A39", changed),
+      (shipped_plan, "+column:Inputs!I1", "Inputs!D14=3 Inputs!O14=5 Inputs!J35=0.1", "J13", stray),
+      // A date is saved as a number.
+      (shipped_plan, "Inputs!I12=46569", "Inputs!N14=5", "I12", stray),
+      (shipped_plan, "Inputs!A39=Annual_salary", "Inputs!D41=115000", "A39", changed),
       (three_teams, "+row:Inputs!A6", "Inputs!C8=9", "C7", stray),
       (three_teams, "Inputs!B4=Team", "Inputs!C7=9", "B4", changed),
       (two_teams, "+column:Inputs!E1", "Inputs!C5=3 Inputs!F6=5", "F5", stray),
@@ -641,8 +586,13 @@ test "collect warns of each number that isn't in an input cell, and goes on" wit
     two_rows = "+row:Results!A1 +row:Results!A1"
     one_edit = "hires[Apps, 2027-01]: 1 -> 3 (ret.xlsx)\n1 edit"
     (source, editing, cells, listed) = each(
-      (example, "{two_rows} Results!E85=30", "Results!E85", "0 edits"),
-      (example, "Inputs!B10=Data Inputs!C10=4 Inputs!D10=2", "Inputs!C10 Inputs!D10", "0 edits"),
+      (shipped_plan, "{two_rows} Results!E85=30", "Results!E85", "0 edits"),
+      (
+        shipped_plan,
+        "Inputs!B10=Data Inputs!C10=4 Inputs!D10=2",
+        "Inputs!C10 Inputs!D10",
+        "0 edits",
+      ),
       (two_teams, "Inputs!C5=3 {two_rows} Results!D7=30", "Results!D7", one_edit),
       (two_teams, "Inputs!B7=Data Inputs!C7=4", "Inputs!C7", "0 edits"),
     )
@@ -654,9 +604,10 @@ test "collect warns of each number that isn't in an input cell, and goes on" wit
 test "collect warns of a copy that lacks a sheet of formulas, and goes on" with scenarios {
   with_tool(() => {
     sheet = each(Role.result, Role.step)
-    sent = workbook_of(model)
-    returned = each(renamed(sent, sheet, "Mine"), workbook_of(model, "-sheet:{sheet.sheet}!A1"))
-    expect collect_files(model, sent, returned) == CommandResult {
+    sent = workbook_of(growth_plan)
+    returned =
+      each(renamed(sent, sheet, "Mine"), workbook_of(growth_plan, "-sheet:{sheet.sheet}!A1"))
+    expect collect_files(growth_plan, sent, returned) == CommandResult {
       stdout: "0 edits\n",
       stderr: "headcount: warning: ret.xlsx has no {sheet.sheet} sheet to check for typed numbers\n",
     }
@@ -667,9 +618,9 @@ test "a SENT with a renamed sheet of formulas is read, and its copies get a warn
     with scenarios {
   with_tool(() => {
     sheet = each(Role.result, Role.step)
-    sent = renamed(workbook_of(model), sheet, "Mine")
-    returned = renamed(workbook_of(model, "Inputs!C6=25"), sheet, "Mine")
-    expect collect_files(model, sent, returned) == CommandResult {
+    sent = renamed(workbook_of(growth_plan), sheet, "Mine")
+    returned = renamed(workbook_of(growth_plan, "Inputs!C6=25"), sheet, "Mine")
+    expect collect_files(growth_plan, sent, returned) == CommandResult {
       stdout: "opening[Sales]: 20 -> 25 (ret.xlsx)\n1 edit\n",
       stderr: "headcount: warning: ret.xlsx has no {sheet.sheet} sheet to check for typed numbers\n",
     }
@@ -687,18 +638,18 @@ test "a number that a head types anywhere is collected, warned of or refused" (
   upset: Upset,
 ) with scenarios {
   cell = Address { sheet, row, column }.full_name()
-  (built, typed) = (workbook_of(model), "{cell}=99")
+  (built, typed) = (workbook_of(growth_plan), "{cell}=99")
   (sent, returned) = match upset {
-    :nothing => (built, workbook_of(model, typed))
-    :row_inserted(at) => (built, workbook_of(model, "+row:{sheet.sheet}!A{at + 1} {typed}"))
-    :row_deleted(at) => (built, workbook_of(model, "-row:{sheet.sheet}!A{at + 1} {typed}"))
-    :renamed_in_copy => (built, renamed(workbook_of(model, typed), sheet, "Mine"))
+    :nothing => (built, workbook_of(growth_plan, typed))
+    :row_inserted(at) => (built, workbook_of(growth_plan, "+row:{sheet.sheet}!A{at + 1} {typed}"))
+    :row_deleted(at) => (built, workbook_of(growth_plan, "-row:{sheet.sheet}!A{at + 1} {typed}"))
+    :renamed_in_copy => (built, renamed(workbook_of(growth_plan, typed), sheet, "Mine"))
     :renamed_in_both =>
-      (renamed(built, sheet, "Mine"), renamed(workbook_of(model, typed), sheet, "Mine"))
+      (renamed(built, sheet, "Mine"), renamed(workbook_of(growth_plan, typed), sheet, "Mine"))
   }
 
   with_tool(() => {
-    outcome = collect_files(model, sent, returned)
+    outcome = collect_files(growth_plan, sent, returned)
     if outcome.exit_code != 0 {
       expect sheet is :input and outcome.exit_code <= 2 and outcome.stdout == ""
     } else {
