@@ -9,6 +9,24 @@ import ./number
 import ./unpacking { unpack }
 import ./workbook { Cell, Content, Workbook }
 
+// Tests draw cells from these ranges, which reach just beyond a small model's blocks.
+pub type Row = Size where it < 14
+pub type Column = Size where it < 6
+
+// What somebody might do at a cell, as a step for `workbook_of`.
+pub table Tidying | step: Str {
+  insert_row      | "+row:CELL"
+  delete_row      | "-row:CELL"
+  insert_column   | "+column:CELL"
+  delete_column   | "-column:CELL"
+  empty           | "CELL="
+  text            | "CELL=Mine"
+  date            | "CELL=46569"
+  formula         | "CELL==0"
+}
+
+pub fn Tidying.step_at(self, at: Address) -> Text { @step.replace("CELL", at.full_name()) }
+
 // Builds the model, and then takes each step, as somebody might in a spreadsheet.
 // - "Inputs!C5=3", "Inputs!C6=ask_me", "Inputs!C7==3" and "Inputs!C8=" type into a cell, with `_`
 //   for a space.

@@ -1,6 +1,6 @@
 import ./address { column_name }
 import ./compiler { compile }
-import ./copies { workbook_of }
+import ./copies { Column, Row, Tidying, workbook_of }
 import ./replies { read_reply }
 import ./samples { ending_with, every_shape }
 import ./wording
@@ -103,35 +103,20 @@ test "no row or column that's inserted or deleted in a copy makes up an edit, or
   }
 }
 
-table Tidying   | step: Str {
-  insert_row    | "+row:CELL"
-  delete_row    | "-row:CELL"
-  insert_column | "+column:CELL"
-  delete_column | "-column:CELL"
-  empty         | "CELL="
-  text          | "CELL=Mine"
-  date          | "CELL=46569"
-  formula       | "CELL==0"
-}
-
-type Shape = Size where it < 8
-type Row = Size where it < 14
-type Column = Size where it < 6
+type InputLine = Size where it < 8  // which line of `every_shape`
 type Tidyings = List<(Tidying, Row, Column)> where it.size <= 3
 
 test "however SENT is tidied, an edit is refused or goes to its own entry" (
-  shape: Shape,
+  line: InputLine,
   tidyings: Tidyings,
   choice: u8,
 ) {
-  source = ending_with(every_shape.lines()[shape])
+  source = ending_with(every_shape.lines()[line])
   compiled = compile(source)
   cells = compiled.layout.cells(compiled.model)
   edited = cells[choice % cells.size]
   steps = tidyings
-    .map(((tidying, row, column)) => {
-      tidying.step.replace("CELL", "Inputs!{column_name(column)}{row + 1}")
-    })
+    .map(((tidying, row, column)) => tidying.step_at(Address { sheet: :input, row, column }))
     .join(" ")
 
   // The edit is typed first, so that it moves with its cell, or goes if that does.

@@ -2,7 +2,7 @@
 import server/scenarios { CommandResult }
 import ./address { Address }
 import ./collect { collect_after, collect_files }
-import ./copies { renamed, workbook_of }
+import ./copies { Column, Row, Tidying, renamed, workbook_of }
 import ./main { refused, with_tool }
 import ./model { Role }
 import ./plans { growth_plan, shipped_plan, three_teams, two_teams }
@@ -14,6 +14,20 @@ fn bad_sent(why: Str) -> CommandResult {
 fn stray_warnings(cells: Str) -> Text {
   why = "is outside the input cells, and isn't collected"
   cells.words().map(cell => "headcount: warning: the number at {cell} in ret.xlsx {why}\n").join("")
+}
+
+// The workbooks are of `growth_plan`, and the returned one has 99 in this cell.
+fn expect_99_is_noticed(at: Address, sent: [u8], returned: [u8]) {
+  with_tool(() => {
+    outcome = collect_files(growth_plan, sent, returned)
+    if outcome.exit_code != 0 {
+      expect at.sheet is :input and outcome.exit_code <= 2 and outcome.stdout == ""
+    } else {
+      expect outcome.stdout.contains("-> 99")
+        or outcome.stderr.contains("{at.full_name()} in ret.xlsx")
+        or outcome.stderr.contains("ret.xlsx has no {at.sheet.sheet} sheet")
+    }
+  })
 }
 
 test "collect refuses a SENT whose Inputs sheet has been renamed" with scenarios {
@@ -124,35 +138,24 @@ test "collect warns of a copy that lacks a sheet of formulas, and goes on" with 
   })
 }
 
-type Row = Size where it < 14
-type Column = Size where it < 6
-type Upset = nothing | row_inserted(Row) | row_deleted(Row) | renamed_in_copy | renamed_in_both
-
 test "a number that a head types anywhere is collected, warned of or refused" (
   sheet: Role,
   row: Row,
   column: Column,
-  upset: Upset,
+  moved_row: Row,
 ) with scenarios {
-  cell = Address { sheet, row, column }.full_name()
-  (built, typed) = (workbook_of(growth_plan), "{cell}=99")
-  (sent, returned) = match upset {
-    :nothing => (built, workbook_of(growth_plan, typed))
-    :row_inserted(at) => (built, workbook_of(growth_plan, "+row:{sheet.sheet}!A{at + 1} {typed}"))
-    :row_deleted(at) => (built, workbook_of(growth_plan, "-row:{sheet.sheet}!A{at + 1} {typed}"))
-    :renamed_in_copy => (built, renamed(workbook_of(growth_plan, typed), sheet, "Mine"))
-    :renamed_in_both =>
-      (renamed(built, sheet, "Mine"), renamed(workbook_of(growth_plan, typed), sheet, "Mine"))
-  }
+  (at, moved) = (Address { sheet, row, column }, Address { sheet, row: moved_row, column })
+  tidying = each("", Tidying.insert_row.step_at(moved), Tidying.delete_row.step_at(moved))
+  returned = workbook_of(growth_plan, "{tidying} {at.full_name()}=99")
+  expect_99_is_noticed(at, workbook_of(growth_plan), returned)
+}
 
-  with_tool(() => {
-    outcome = collect_files(growth_plan, sent, returned)
-    if outcome.exit_code != 0 {
-      expect sheet is :input and outcome.exit_code <= 2 and outcome.stdout == ""
-    } else {
-      expect outcome.stdout.contains("-> 99")
-        or outcome.stderr.contains("{cell} in ret.xlsx")
-        or outcome.stderr.contains("ret.xlsx has no {sheet.sheet} sheet")
-    }
-  })
+test "so is one that's typed anywhere on a sheet that the head or the planner has renamed" (
+  sheet: Role,
+  row: Row,
+  column: Column,
+) with scenarios {
+  (at, built) = (Address { sheet, row, column }, workbook_of(growth_plan))
+  returned = renamed(workbook_of(growth_plan, "{at.full_name()}=99"), sheet, "Mine")
+  expect_99_is_noticed(at, each(built, renamed(built, sheet, "Mine")), returned)
 }
