@@ -1,7 +1,11 @@
 # headcount
 
-Compiles a headcount model, written as formulas over departments, grades and months, into an .xlsx
-workbook of ordinary cells. Planners review the model, and department heads edit the workbook.
+Planners want to review a headcount plan in twenty lines, while department heads want a spreadsheet
+that they can edit. This command gives them both. It compiles a model, written as formulas over
+departments, grades and months, into an .xlsx workbook of ordinary cells. When the heads send their
+copies back, it collects their edits into the model.
+
+This is a whole model:
 
 ```
 departments Company(Engineering(Platform, Apps), Sales)
@@ -18,33 +22,116 @@ headcount = start + hires + promote(round(start * promotion_rate))
 budget = rollup(sum(headcount * salary / 12, grade))
 ```
 
-## Running it
-Build it with `stet build`, which writes tmp/main.
+## From a model to a workbook and back
+Run `stet build` in this folder to make the program, tmp/main. The commands below use
+examples/plan.hc, which is a larger version of the model above.
 
-    tmp/main build examples/plan.hc -o tmp/plan.xlsx     # write the workbook
-    tmp/main check examples/plan.hc                      # list dimensions and cells
-    tmp/main show examples/plan.hc people budget         # print blocks
-    tmp/main show examples/plan.hc budget --formulas
-    tmp/main trace examples/plan.hc 'Results!F47'        # where does this number come from?
-    tmp/main trace examples/plan.hc 'cost[Apps, Senior, 2027-04]'
-    tmp/main trace examples/plan.hc '(sum(people, month))[Sales]'   # an entry on Workings
-    tmp/main collect examples/plan.hc apps.xlsx sales.xlsx --sent tmp/plan.xlsx -o tmp/new.hc
+First, build the workbook. Send copies of it to the department heads, and keep the original.
 
-It exits with 1 for a mistake in the model or a refused edit, 2 for a bad command line or a file that
-can't be read, 3 if the output can't be written, and 4 if the cells or a new model fail their check,
-which would be a bug.
+```console
+$ tmp/main build examples/plan.hc -o tmp/sent.xlsx
+tmp/sent.xlsx: 235 inputs and 1,085 formulas match the model exactly
+```
 
 Each variable is a labeled block, titled with its formula and its line in the model. The **Inputs**
 sheet has the yellow cells to edit, and **Results** has the named formulas. **Workings** has the
 parts of formulas that need cells of their own, such as what a `sum` adds up.
 
-## Collecting edits
-Keep the workbook that you send out. `collect MODEL RETURNED... --sent SENT` lists each input cell
-whose number differs from SENT's, with the copies that changed it:
+Suppose that the head of Apps wants three junior hires in February. They would type 3 in Inputs!D14,
+and send their copy back. To make such a copy without a spreadsheet, build it from a changed model.
 
-    hires[Apps, Junior, 2027-02]: 1 -> 3 (apps.xlsx)
-    bonus: 10% -> 12.5% (apps.xlsx, sales.xlsx)
-    2 edits
+```console
+$ sed 's/Apps, Junior: 1/&; Apps, Junior, 2027-02: 3/' examples/plan.hc > tmp/apps.hc
+$ tmp/main build tmp/apps.hc -o tmp/apps.xlsx
+tmp/apps.xlsx: 235 inputs and 1,085 formulas match the model exactly
+```
+
+Now collect the copy. This lists the edit, and writes a new model that has one more row.
+
+```console
+$ tmp/main collect examples/plan.hc tmp/apps.xlsx --sent tmp/sent.xlsx -o tmp/new.hc
+hires[Apps, Junior, 2027-02]: 1 -> 3 (tmp/apps.xlsx)
+1 edit
+$ grep 2027-02 tmp/new.hc
+  Apps, Junior, 2027-02: 3
+```
+
+## Looking inside a model
+`trace` says where a number comes from. Give it an entry, or a cell such as `'Results!F47'`.
+
+```console
+$ tmp/main trace tmp/new.hc 'cost[Apps, Junior, 2027-02]'
+cost[Apps, Junior, 2027-02] is 144000
+model: cost = headcount * salary / 12 (line 20)
+cell:  Results!D60 =D42*Inputs!$C$41/12
+reads:
+  Results!D42  headcount[Apps, Junior, 2027-02]  24
+  Inputs!C41   salary[Junior]                    72000
+read by:
+  Workings!C32  (sum(cost, grade, month))[Apps]  3487750
+```
+
+An entry on Workings is named by its formula in parentheses, as in `'(sum(people, month))[Sales]'`.
+
+`check` lists each variable's dimensions and cells, as in `tmp/main check examples/plan.hc`. `show`
+prints the blocks that you name, or all of them, as in `tmp/main show examples/plan.hc people budget`.
+With `--formulas`, it prints their formulas in place of their values.
+
+Every command exits with 1 for a mistake in the model or a refused edit, 2 for a bad command line or
+a file that can't be read, 3 if the output can't be written, and 4 if the cells or a new model fail
+their check, which would be a bug.
+
+## The language
+A statement starts at the left margin and goes on over indented lines. Statements come in any order,
+and `#` starts a comment. Put a department or a grade in quotes if it isn't one word.
+
+Numbers belong to **teams**, the departments with no children. Grades are listed from lowest to
+highest. A model only declares the dimensions that it uses.
+
+An **input** lists its dimensions, and then gives rows, on their own lines or separated by `;`. A row
+names some members, and gives one number for everything that it leaves open, or a list along the one
+dimension that it leaves open. The first row needn't name any. Later rows override earlier ones.
+
+A **formula** has the dimensions of its parts, so it doesn't list any.
+
+| Write | For |
+|-|-|
+| `+ - * /`, `min(a, b, …)`, `max(a, b, …)` | arithmetic, and the least or the greatest of some values |
+| `round(x)`, `roundup(x, 2)`, `rounddown(x)` | rounding as in a spreadsheet, to 0 places or those given |
+| `if(a < b, x, y)` | a choice, by `<`, `<=`, `=`, `<>`, `>=` or `>` |
+| `previous(x, first)` | x in the month before, or `first` in the first month |
+| `below(x, edge)`, `above(x, edge)` | x in the next grade down or up, or `edge` if there's none |
+| `promote(x)` | each grade's net change when x people move up one. Nobody leaves the top grade |
+| `sum(x, grade, month)` | a total over the listed dimensions |
+| `sum(x, Eng, West)`, `sum(x, Eng, grade)` | a total for the listed departments together, and over any listed dimensions |
+| `rollup(x)` | x for every department, with a subtotal for each that has children |
+| `x[Senior, 2027-03]`, `rollup(x)[Sales]` | x at the chosen members |
+
+A `sum` may list departments from any level, in any order, but not along with `department`. Each
+stands for its teams, or for its own entry if x is rolled up. One that's repeated, or is below another
+in the list, adds nothing more, so `sum(x, Eng, Apps)` is `sum(x, Eng)`. A department that's named
+`department`, `grade` or `month` goes in quotes there.
+
+A spreadsheet's SUM takes at most 255 ranges, so a `sum` that needs more is refused. Listing 32
+scattered teams and `grade` does, with 8 grades by month. To get round that, add up in two steps:
+`sum(sum(x, grade), A, B)` is the same total as `sum(x, A, B, grade)`, in fewer ranges.
+
+A rolled-up value can't be added up over `department`, rolled up again, or mixed with a value by
+team. For an average at each level, divide one rollup by another.
+
+**That protection stops at a chosen subtotal.** `rollup(x)[Eng]` no longer varies by department, so a
+formula can use it anywhere, as shares and allocations need to. Nothing warns you if that counts a
+team twice. With `departments Co(Eng(Plat, Apps), Sales)` and `input x[department] = 1, 2, 4`:
+
+| Formula | Gives | Because |
+|-|-|-|
+| `sum(x, department)` | 7 | each team counts once |
+| `rollup(x)[Eng] + x[Apps]` | 5 | Apps counts twice |
+| `sum(x + rollup(x)[Eng], department)` | 16 | Eng's 3 is added to each of the three teams |
+
+## Collecting edits
+`collect MODEL RETURNED... --sent SENT` compares each returned copy with SENT, the workbook that you
+sent out. It lists each input cell whose number differs, with the copies that changed it.
 
 A cell belongs to the entry that its labels name, so you can go on changing MODEL meanwhile. Your
 changes stay, and an edit that MODEL already has is skipped. Numbers are rounded to 15 significant
@@ -84,61 +171,20 @@ Such a note can't be told from a damaged block, so it's refused too, with a cell
 - A copy from an earlier build offers its old numbers as edits.
 - A withdrawn edit stays once it's collected, so collect corrected copies into the original model.
 
-## The language
-A statement starts at the left margin and goes on over indented lines. Statements come in any order,
-and `#` starts a comment. Put a department or a grade in quotes if it isn't one word.
-
-Numbers belong to **teams**, the departments with no children. Grades are listed from lowest to
-highest. A model only declares the dimensions that it uses.
-
-An **input** lists its dimensions, and then gives rows, on their own lines or separated by `;`. A row
-names some members, and gives one number for everything that it leaves open, or a list along the one
-dimension that it leaves open. The first row needn't name any. Later rows override earlier ones.
-
-A **formula** has the dimensions of its parts, so it doesn't list any.
-
-| Write | For |
-|-|-|
-| `+ - * /`, `min(a, b, …)`, `max(a, b, …)` | the usual |
-| `round(x)`, `roundup(x, 2)`, `rounddown(x)` | rounding as in a spreadsheet, to 0 places or those given |
-| `if(a < b, x, y)` | a choice, by `<`, `<=`, `=`, `<>`, `>=` or `>` |
-| `previous(x, first)` | x in the month before, or `first` in the first month |
-| `below(x, edge)`, `above(x, edge)` | x in the next grade down or up, or `edge` if there's none |
-| `promote(x)` | each grade's net change when x people move up one. Nobody leaves the top grade |
-| `sum(x, grade, month)` | a total over the listed dimensions |
-| `sum(x, Eng, West)`, `sum(x, Eng, grade)` | a total for the listed departments together, and over any listed dimensions |
-| `rollup(x)` | x for every department, with a subtotal for each that has children |
-| `x[Senior, 2027-03]`, `rollup(x)[Sales]` | x at the chosen members |
-
-A `sum` may list departments from any level, in any order, but not along with `department`. Each
-stands for its teams, or for its own entry if x is rolled up. One that's repeated, or is below another
-in the list, adds nothing more, so `sum(x, Eng, Apps)` is `sum(x, Eng)`. A department that's named
-`department`, `grade` or `month` goes in quotes there.
-
-A spreadsheet's SUM takes at most 255 ranges, so a `sum` that needs more is refused. Listing 32
-scattered teams and `grade` does, with 8 grades by month. To get round that, add up in two steps:
-`sum(sum(x, grade), A, B)` is the same total as `sum(x, A, B, grade)`, in fewer ranges.
-
-A rolled-up value can't be added up over `department`, rolled up again, or mixed with a value by
-team. For an average at each level, divide one rollup by another.
-
-**That protection stops at a chosen subtotal.** `rollup(x)[Eng]` no longer varies by department, so a
-formula can use it anywhere, as shares and allocations need to. Nothing warns you if that counts a
-team twice. With `departments Co(Eng(Plat, Apps), Sales)` and `input x[department] = 1, 2, 4`:
-
-| Formula | Gives | Because |
-|-|-|-|
-| `sum(x, department)` | 7 | each team counts once |
-| `rollup(x)[Eng] + x[Apps]` | 5 | Apps counts twice |
-| `sum(x + rollup(x)[Eng], department)` | 16 | Eng's 3 is added to each of the three teams |
-
 ## How far to trust it
-The proofs and the check start from the model as it was read, and stop at the workbook in memory.
+**No workbook has been opened in a real spreadsheet,** such as Excel or LibreOffice. The returned
+workbooks in the tests imitate theirs, and none was saved by either.
+
+**Spreadsheets calculate in binary,** to about 15 digits, which can tip a rounding or a comparison.
+So `build` and `check` also recalculate in binary, and warn of the first cell that visibly differs.
+That covers the model's own inputs, and not later edits.
+
+### What is proved
+The proofs and the checks start from the model as it was read, and stop at the workbook in memory.
 src/rules.stet states the main claims, and src/meaning.stet says what they take a formula to mean.
 
-**Proved:**
 - Adding, subtracting, multiplying, dividing, comparing and the three roundings give the exact
-  answers, at any size. That a canceled factor divides exactly is checked on every call.
+  answers, at any size.
 - Every entry of the model has the value that its definition gives from the other entries. An
   input's comes from the last row that covers it.
 - A `sum` adds up each entry along its dimensions once, and a `rollup` each team at or below its
@@ -156,23 +202,18 @@ src/rules.stet states the main claims, and src/meaning.stet says what they take 
   that the output isn't one of the files that were read. Without `-o`, `collect` saves nothing.
 - A model with more entries than a 4 GiB file could hold is refused before its entries are listed.
 - SENT's Inputs sheet is only accepted if each plain number on it was found as an input cell.
-- For the labels and input cells that `collect` finds in SENT:
+- These hold for the labels and input cells that `collect` finds in SENT:
   - It only accepts a workbook that has each of those labels in place, and something in each input
     that has no row labels.
   - It notices each of those cells whose number differs. Unless it refuses, that number becomes an
     edit or is in MODEL already.
-  - Its search of an Inputs sheet for other plain numbers finds just those. Warning of them is only
-    tested.
+  - Its search of an Inputs sheet for other plain numbers finds just those.
   - Every edit comes from a workbook, and none replaces a number that MODEL has changed since SENT.
   - The rule that accepts, skips or refuses a cell's new numbers gives the same answer in any order.
 
-**It isn't proved that `collect` finds every edit.** These are only tested:
-- Reading the files, and finding SENT's labels and the entry that each input cell belongs to.
-- Refusing a SENT with no plain number in an input cell, or that has lost its Inputs sheet.
-- The warnings about Results and Workings.
-
-**Checked on every run,** before anything is shown or saved. Writing the cells isn't proved, but it's
-proved that a workbook only passes this check if:
+### What is checked on every run
+Writing the cells isn't proved, so every workbook is checked before anything is shown or saved. It's
+proved that a workbook only passes if all of these hold:
 - Every entry's cell holds its exact value, and each formula, read back from its text and calculated
   from the other cells, gives that value. That's for the model's own inputs, so a branch of `if`
   that isn't taken only has its references checked.
@@ -184,29 +225,32 @@ Writing a new model's text isn't proved either. `collect` compiles it, and it's 
 passes if each edited entry has exactly its edited number, and every other input entry, the
 dimensions and each formula's text are as in MODEL.
 
-**Only tested:**
-- Reading the model, including its members, its inputs' rows and each `sum`'s list. That a valid
-  model compiles, and that each kind of mistake is refused.
-- Inferring dimensions: that a result has all the entries that it should, and that a formula only
-  names entries that exist.
-- The check's own reader and calculator for cell formulas, and its list of a formula's references.
-- That fractions are in lowest terms, and writing them as decimals.
-- The labels and the .xlsx encoding. The files haven't been opened in Excel or LibreOffice.
-- That recalculating a whole saved file gives the model's values, before and after editing its
-  inputs. test/workbooks.py compares it with a second implementation.
-- Reading workbooks, and rounding their numbers. The tests' files imitate Excel's and LibreOffice's,
-  and none was saved by either.
-- What `collect` prints, that it accepts what it should, that NEW keeps all other text, and that the
-  workbooks' order doesn't change that text. test/collect.py compares it with a second implementation.
-- That a model gives the same workbook as before a `sum` could list departments. test/run.sh has the
-  example's checksum.
-- That a crash leaves the old file or the new one.
-- That the time to build grows in step with a model's size.
+Each time a fraction is reduced, the program checks that the canceled factor divides exactly.
 
-**Spreadsheets calculate in binary,** to about 15 digits, which can tip a rounding or a comparison.
-So `build` and `check` also recalculate in binary, and warn of the first cell that visibly differs.
-That covers the model's own inputs, and not later edits.
+### What is only tested
+- Tests cover reading the model, including its members, its inputs' rows and each `sum`'s list. They
+  check that a valid model compiles, and that each kind of mistake is refused.
+- They cover inferring dimensions, so that a result has all the entries that it should, and a formula
+  only names entries that exist.
+- They cover the check's own reader and calculator for cell formulas, and its list of a formula's
+  references.
+- They check that fractions are in lowest terms, and how they're written as decimals.
+- They cover the labels and the .xlsx encoding. test/run.sh has a checksum of the example's workbook,
+  which catches any change to its bytes.
+- test/workbooks.py recalculates whole saved files, before and after editing their inputs, and
+  compares the values with a second implementation's.
+- **It isn't proved that `collect` finds every edit.** Tests cover reading the workbooks, rounding their
+  numbers, and finding SENT's labels and the entry that each input cell belongs to. They also cover
+  the warnings, and refusing a SENT that has lost its Inputs sheet or an input cell's plain number.
+- test/collect.py compares `collect` with a second implementation. It checks what's printed, that it
+  accepts what it should, that NEW keeps all other text, and that the workbooks' order doesn't change
+  that text.
+- Simulated crashes check that a save leaves the old file or the new one.
+- test/growth.py checks that the time to build grows in step with a model's size.
 
+To run all the proofs and tests, use `stet prove --thorough` and `stet test --thorough --scripts`.
+
+## Speed
 A plan of 400 teams, 8 grades and 60 months has 1.2 million cells, and takes about 4 s and 550 MB.
 Collecting a copy of it with 192,000 edits takes about 7 s and 1 GB, and each further copy under 1 s.
 That plan rounds its leavers and promotions each month. Without rounding, exact values grow long, and
