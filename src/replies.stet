@@ -140,10 +140,6 @@ fn empty_inputs(sent: Sent, filled: Set<Text>) -> Set<Size> {
       first < index and is_in_empty_input(sent.fields[first], filled)
     }
 
-    invariant every done in sent.fields[..index] {
-      if is_in_empty_input(done, filled) { names.has(done.labels.input) }
-    }
-
     if is_in_empty_input(field, filled) and names.add(field.labels.input) { firsts.add(index) }
   }
 
